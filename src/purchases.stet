@@ -1,0 +1,45 @@
+// What the accountants know about a purchase.
+import time { Year }
+import ./amounts { Amount }
+import ./shares { Use }
+
+pub type Name = Text where not it.is_blank(), "can't be blank"
+
+pub data Purchase {
+  id: Name,
+  year: Year,
+  tax: Amount,                        // the tax paid, from the invoice
+  use: Use,                           // what it was bought for
+  use_changes: List<UseChange> = [],  // in any order
+}
+
+// The use for the whole of this year, and until the next change. A change in the year of purchase
+// says that the real use wasn't the intended one.
+pub data UseChange { year: Year, use: Use }
+
+pub fn Purchase.use_in(self, year: Int) -> Use {
+  // It's the latest change up to that year, or else what it was bought for.
+  claim if @use_changes.all(change => change.year > year) {
+    result == @use
+  } else {
+    any latest in @use_changes {
+      latest.year <= year
+        and latest.use == result
+        and @use_changes.all(other => not (latest.year < other.year <= year))
+    }
+  }
+
+  so_far = @use_changes.filter(change => change.year <= year)
+  latest = so_far.max_by(change => change.year) else return @use
+  latest.use
+}
+
+test "a use lasts until the next change, whatever order they're listed in" {
+  use_changes: List<UseChange> = [
+    UseChange { year: 2028, use: :taxable },
+    UseChange { year: 2026, use: :exempt },
+  ]
+  van = Purchase { id: "van", year: 2024, tax: 100, use: :mixed, use_changes }
+  expect [2025, 2026, 2027, 2028, 2040].map(year => van.use_in(year))
+    == [Use.mixed, Use.exempt, Use.exempt, Use.taxable, Use.taxable]
+}
