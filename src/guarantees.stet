@@ -1,5 +1,5 @@
 // The rules of NOTES.md, as statements about the lines of one purchase. Only proofs use them.
-import ./amounts { Amount, is_nearest_cent }
+import ./amounts { Amount, Percent, is_nearest_cent }
 import ./calendar { TaxYear }
 import ./history { Line }
 import ./purchases { Purchase }
@@ -28,4 +28,63 @@ pub spec fn settles_at_true_share(lines: [Line], purchase: Purchase, year: TaxYe
     and lines[1].year == purchase.year
     and lines[1].new_share == settled
     and is_nearest_cent(lines[1].total, purchase.tax.units * settled.units, 10_000)
+}
+
+// Rule 3. No line is dated outside the adjustment period.
+pub spec fn stays_within_period(lines: [Line], purchase: Purchase, period: Int) -> Bool {
+  every line in lines { purchase.year <= line.year < purchase.year + period }
+}
+
+// Rule 4. Each line after the settlement is a fair adjustment, measured from the settled share.
+pub spec fn adjusts_past_threshold(
+  lines: [Line],
+  tax: Amount,
+  period: Int,
+  threshold: Percent,
+) -> Bool {
+  every i in 2..lines.size {
+    line = lines[i]
+    change = line.new_share.units - line.old_share.units
+    line.old_share == lines[1].new_share
+      and is_fair_adjustment(line.amount.units, tax, change, line.years, period, threshold)
+  }
+}
+
+// It's for nothing unless the change passes the threshold, and then it's less than a cent from
+// these years' part of the change.
+pub spec fn is_fair_adjustment(
+  cents: Int,
+  tax: Amount,
+  change: Int,
+  years: Int,
+  period: Int,
+  threshold: Percent,
+) -> Bool {
+  if -threshold.units <= change <= threshold.units { return cents == 0 }
+  divisor = period * 10_000
+  -divisor < cents * divisor - tax.units * change * years < divisor
+}
+
+// Rule 4 again. Each later year of the period that's closed has one line, by that year's use.
+pub spec fn revisits_each_year(
+  lines: [Line],
+  purchase: Purchase,
+  years: [TaxYear],
+  period: Int,
+) -> Bool {
+  revisited = min(closed_years(years), period)
+  lines.size == 1 + revisited
+    and every age in 1..revisited { is_yearly_line(lines[age + 1], purchase, years[age]) }
+}
+
+pub spec fn closed_years(years: [TaxYear]) -> Int {
+  if years.last() is some(last) and last.true_share is none { years.size - 1 } else { years.size }
+}
+
+pub spec fn is_yearly_line(line: Line, purchase: Purchase, year: TaxYear) -> Bool {
+  true_share = year.true_share else return false
+  line.reason is :yearly_use
+    and line.year == year.year
+    and line.years == 1
+    and line.new_share == purchase.use_in(year.year).share(true_share)
 }

@@ -4,42 +4,73 @@ import ./amounts { Amount, Money, Percent, fraction_of, whole }
 import ./calendar { TaxYear }
 import ./guarantees
 import ./purchases { Name, Purchase }
+import ./spread { Period, Spread }
 
 pub type Reason =
   | provisional  // the claim made during the year of purchase, on the estimate
   | settlement   // its correction, once that year's sales are final
+  | yearly_use   // a later year of an asset's adjustment period
 
+// `amount` is tax × (new_share − old_share) × years ÷ period, to within a cent, or 0 if it's an
+// adjustment that doesn't pass the threshold.
 pub data Line {
   purchase: Name,
   year: Year,
   reason: Reason,
   old_share: Percent,  // the share that had been reclaimed
   new_share: Percent,  // the share that the use gives
+  years: Size,         // how many years of the adjustment period it covers
   amount: Money,       // reclaimed if positive, and repaid if negative
   total: Amount,       // all that's reclaimed on the purchase, after this line
 }
 
-pub data History { purchase: Name, tax: Amount, lines: List<Line> = [] }
+// A purchase that isn't an asset has a period of one year.
+pub type History {
+  pub readonly purchase: Name,
+  pub readonly tax: Amount,
+  pub readonly period: Period,
+  pub readonly lines: List<Line> = [],
+}
+  claim guarantees.stays_within_tax(@lines, @tax)
+  claim every line in @lines { line.purchase == @purchase }
 
 // `years` runs from the year of purchase to the end of the books.
-pub fn follow(purchase: Purchase, years: [TaxYear]) -> History {
-  require years.size >= 1
+pub fn follow(purchase: Purchase, years: [TaxYear], period: Period, threshold: Percent) -> History {
+  proved require years.size >= 1 and years[0].year == purchase.year and calendar.is_run(years)
 
-  claim result.purchase == purchase.id and result.tax == purchase.tax
-  claim guarantees.stays_within_tax(result.lines, purchase.tax)
+  claim result.purchase == purchase.id and result.tax == purchase.tax and result.period == period
   claim guarantees.settles_at_true_share(result.lines, purchase, years[0])
+  claim guarantees.stays_within_period(result.lines, purchase, period)
+  claim guarantees.adjusts_past_threshold(result.lines, purchase.tax, period, threshold)
+  claim guarantees.revisits_each_year(result.lines, purchase, years, period)
 
-  var history = History { purchase: purchase.id, tax: purchase.tax }
+  var history = History { purchase: purchase.id, tax: purchase.tax, period }
   estimated = purchase.use.share(years[0].estimate)
-  history.add(purchase.year, :provisional, 0, estimated, at_share(purchase.tax, estimated))
+  claimed = fraction_of(purchase.tax, estimated.units, whole)
+  history.add(purchase.year, :provisional, 0, estimated, period, claimed)
 
-  true_share = years[0].true_share else return history
-  settled = purchase.use_in(purchase.year).share(true_share)
-  history.add(purchase.year, :settlement, estimated, settled, at_share(purchase.tax, settled))
+  settled = share_in(purchase, years[0]) else return history
+  var asset = Spread.new(purchase.tax, period, settled)
+  history.add(purchase.year, :settlement, estimated, settled, period, asset.reclaimed())
+
+  for age in 1..min(period, years.size) {
+    invariant history.lines.size == age + 1 and history.lines[1].new_share == settled
+    invariant history.reclaimed() == asset.reclaimed() and asset.open_years == period - age
+    invariant asset.tax == purchase.tax and asset.period == period and asset.settled == settled
+    invariant guarantees.adjusts_past_threshold(history.lines, purchase.tax, period, threshold)
+
+    share = share_in(purchase, years[age]) else break
+    asset.close(1, share, threshold)
+    history.add(years[age].year, :yearly_use, settled, share, 1, asset.reclaimed())
+  }
+
   history
 }
 
-fn at_share(tax: Amount, share: Percent) -> Amount { fraction_of(tax, share.units, whole) }
+// The share that the purchase's use gave in this year, or none if the year is still open.
+fn share_in(purchase: Purchase, year: TaxYear) -> Percent? {
+  purchase.use_in(year.year).share(try year.true_share)
+}
 
 // All that's reclaimed on the purchase so far.
 pub fn History.reclaimed(self) -> Amount { @lines.last()?.total else 0 }
@@ -52,8 +83,20 @@ fn History.add(
   reason: Reason,
   old_share: Percent,
   new_share: Percent,
+  years: Size,
   total: Amount,
 ) {
+  proved require total <= @tax
+
   amount = total - @reclaimed()
-  @lines.push(Line { purchase: @purchase, year, reason, old_share, new_share, amount, total })
+  @lines.push(Line {
+    purchase: @purchase,
+    year,
+    reason,
+    old_share,
+    new_share,
+    years,
+    amount,
+    total,
+  })
 }

@@ -1,6 +1,7 @@
 import ./purchases { UseChange }
 
 const rent = Purchase { id: "rent", year: 2024, tax: 1000, use: :mixed }
+const van = Purchase { ..rent, id: "van" }
 
 // Tax years from 2024 on, with these true shares, and an estimate of 80% in each.
 fn years_with(true_shares: [Percent?]) -> List<TaxYear> {
@@ -11,25 +12,64 @@ fn years_with(true_shares: [Percent?]) -> List<TaxYear> {
   })
 }
 
-fn amounts_of(history: History) -> Text { history.lines.map(line => "{line.amount}").join(" ") }
+fn amounts_of(
+  purchase: Purchase,
+  years: [TaxYear],
+  period: Period = 1,
+  threshold: Percent = 10,
+) -> Text {
+  follow(purchase, years, period, threshold).lines.map(line => "{line.amount}").join(" ")
+}
 
 test "an estimate that was too high is repaid, and one that was too low is topped up" {
-  expect amounts_of(follow(rent, years_with([70]))) == "800.00 -100.00"
-  expect amounts_of(follow(rent, years_with([80.5]))) == "800.00 5.00"
+  expect amounts_of(rent, years_with([70])) == "800.00 -100.00"
+  expect amounts_of(rent, years_with([80.5])) == "800.00 5.00"
 }
 
 test "an open year has only the provisional claim" {
-  expect amounts_of(follow(rent, years_with([none]))) == "800.00"
+  expect amounts_of(rent, years_with([none])) == "800.00"
 }
 
 test "a purchase with a use of its own ignores the year's share" {
   years = years_with([70])
-  expect amounts_of(follow(Purchase { ..rent, use: :taxable }, years)) == "1000.00 0.00"
-  expect amounts_of(follow(Purchase { ..rent, use: :exempt }, years)) == "0.00 0.00"
-  expect amounts_of(follow(Purchase { ..rent, use: :measured(25) }, years)) == "250.00 0.00"
+  expect amounts_of(Purchase { ..rent, use: :taxable }, years) == "1000.00 0.00"
+  expect amounts_of(Purchase { ..rent, use: :exempt }, years) == "0.00 0.00"
+  expect amounts_of(Purchase { ..rent, use: :measured(25) }, years) == "250.00 0.00"
 }
 
 test "the year is settled by the real use, and not the intended one" {
   stock = Purchase { ..rent, use: :taxable, use_changes: [UseChange { year: 2024, use: :exempt }] }
-  expect amounts_of(follow(stock, years_with([70]))) == "1000.00 -1000.00"
+  expect amounts_of(stock, years_with([70])) == "1000.00 -1000.00"
+}
+
+test "an asset is adjusted by a year's part of each change, until its period ends" {
+  years = years_with([70, 50, 50, 95, 0])
+  expect amounts_of(van, years, period: 4) == "800.00 -100.00 -50.00 -50.00 62.50"
+  expect amounts_of(rent, years, period: 1) == "800.00 -100.00"
+}
+
+test "a change of exactly the threshold doesn't pass it" {
+  expect amounts_of(van, years_with([70, 60, 59.99, 80, 80.01]), period: 5)
+    == "800.00 -100.00 0.00 -20.02 0.00 20.02"
+}
+
+test "small changes add up, since each is measured from the settled share" {
+  expect amounts_of(van, years_with([80, 74, 68]), period: 5) == "800.00 0.00 0.00 -24.00"
+}
+
+test "a change of use adjusts an asset, though the year's share stays the same" {
+  let_out = Purchase { ..van, use_changes: [UseChange { year: 2026, use: :exempt }] }
+  expect amounts_of(let_out, years_with([80, 80, 80, 80]), period: 5)
+    == "800.00 0.00 0.00 -160.00 -160.00"
+}
+
+test "an open year adjusts nothing" {
+  expect amounts_of(van, years_with([80, 50, none]), period: 5) == "800.00 0.00 -60.00"
+}
+
+test "rounding never repays more than was reclaimed" {
+  // A fifth of 3 cents rounds to 1 cent, and four of those would be too many.
+  tiny = Purchase { ..van, tax: 0.03 }
+  expect amounts_of(tiny, years_with([100, 0, 0, 0, 0]), period: 5)
+    == "0.02 0.01 -0.01 0.00 -0.01 0.00"
 }
