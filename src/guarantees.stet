@@ -65,16 +65,47 @@ pub spec fn is_fair_adjustment(
   -divisor < cents * divisor - tax.units * change * years < divisor
 }
 
-// Rule 4 again. Each later year of the period that's closed has one line, by that year's use.
+// Rule 4 again. Each closed year of the period, up to any sale, has one line for its use. Only a
+// sale's line can follow those.
 pub spec fn revisits_each_year(
   lines: [Line],
   purchase: Purchase,
   years: [TaxYear],
   period: Int,
 ) -> Bool {
-  revisited = min(closed_years(years), period)
-  lines.size == 1 + revisited
+  held = if purchase.sold is some(sale) { sale.year - purchase.year + 1 } else { years.size }
+  revisited = min(min(closed_years(years), held), period)
+  sales = if is_sale_due(purchase, years, period) { 1 } else { 0 }
+  lines.size == 1 + revisited + sales
     and every age in 1..revisited { is_yearly_line(lines[age + 1], purchase, years[age]) }
+}
+
+// Rule 5. No line is dated after a sale. If it's due, the last line settles every year from then
+// to the end of the period. No other line is a sale's.
+pub spec fn settles_sale_once(
+  lines: [Line],
+  purchase: Purchase,
+  years: [TaxYear],
+  period: Int,
+) -> Bool {
+  is_due = is_sale_due(purchase, years, period)
+  is_once = every i in 0..lines.size {
+    (lines[i].reason is :sale) == (is_due and i == lines.size - 1)
+  }
+
+  sale = purchase.sold else return is_once
+  last = lines.last() else return false
+  settles_the_rest = last.year == sale.year
+    and sale.year + last.years == purchase.year + period - 1
+    and last.new_share == if sale.treatment is :taxable { 100 } else { 0 }
+
+  is_once and lines.all(line => line.year <= sale.year) and (not is_due or settles_the_rest)
+}
+
+// The year of the sale is closed, and the period has years left after it.
+pub spec fn is_sale_due(purchase: Purchase, years: [TaxYear], period: Int) -> Bool {
+  sale = purchase.sold else return false
+  sale.year - purchase.year < closed_years(years) and sale.year < purchase.year + period - 1
 }
 
 pub spec fn closed_years(years: [TaxYear]) -> Int {

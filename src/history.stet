@@ -10,6 +10,7 @@ pub type Reason =
   | provisional  // the claim made during the year of purchase, on the estimate
   | settlement   // its correction, once that year's sales are final
   | yearly_use   // a later year of an asset's adjustment period
+  | sale         // all the years of the period that come after an asset's sale
 
 // `amount` is tax × (new_share − old_share) × years ÷ period, to within a cent, or 0 if it's an
 // adjustment that doesn't pass the threshold.
@@ -37,12 +38,14 @@ pub type History {
 // `years` runs from the year of purchase to the end of the books.
 pub fn follow(purchase: Purchase, years: [TaxYear], period: Period, threshold: Percent) -> History {
   proved require years.size >= 1 and years[0].year == purchase.year and calendar.is_run(years)
+  proved require if purchase.sold is some(sale) { 0 <= sale.year - purchase.year < years.size }
 
   claim result.purchase == purchase.id and result.tax == purchase.tax and result.period == period
   claim guarantees.settles_at_true_share(result.lines, purchase, years[0])
   claim guarantees.stays_within_period(result.lines, purchase, period)
   claim guarantees.adjusts_past_threshold(result.lines, purchase.tax, period, threshold)
   claim guarantees.revisits_each_year(result.lines, purchase, years, period)
+  claim guarantees.settles_sale_once(result.lines, purchase, years, period)
 
   var history = History { purchase: purchase.id, tax: purchase.tax, period }
   estimated = purchase.use.share(years[0].estimate)
@@ -53,15 +56,26 @@ pub fn follow(purchase: Purchase, years: [TaxYear], period: Period, threshold: P
   var asset = Spread.new(purchase.tax, period, settled)
   history.add(purchase.year, :settlement, estimated, settled, period, asset.reclaimed())
 
-  for age in 1..min(period, years.size) {
+  years_owned = if purchase.sold is some(sale) { sale.year - purchase.year + 1 } else { years.size }
+  for age in 1..min(period, years_owned) {
     invariant history.lines.size == age + 1 and history.lines[1].new_share == settled
     invariant history.reclaimed() == asset.reclaimed() and asset.open_years == period - age
     invariant asset.tax == purchase.tax and asset.period == period and asset.settled == settled
     invariant guarantees.adjusts_past_threshold(history.lines, purchase.tax, period, threshold)
+    invariant age <= guarantees.closed_years(years)
+    invariant every past in 1..age {
+      guarantees.is_yearly_line(history.lines[past + 1], purchase, years[past])
+    }
 
-    share = share_in(purchase, years[age]) else break
+    share = share_in(purchase, years[age]) else return history
     asset.close(1, share, threshold)
     history.add(years[age].year, :yearly_use, settled, share, 1, asset.reclaimed())
+  }
+
+  remaining = asset.open_years
+  if purchase.sold is some(sale) and remaining > 0 {
+    asset.close(remaining, sale.treatment.share, threshold)
+    history.add(sale.year, :sale, settled, sale.treatment.share, remaining, asset.reclaimed())
   }
 
   history

@@ -1,4 +1,4 @@
-import ./purchases { UseChange }
+import ./purchases { Sale, Treatment, UseChange }
 
 const rent = Purchase { id: "rent", year: 2024, tax: 1000, use: :mixed }
 const van = Purchase { ..rent, id: "van" }
@@ -72,4 +72,34 @@ test "rounding never repays more than was reclaimed" {
   tiny = Purchase { ..van, tax: 0.03 }
   expect amounts_of(tiny, years_with([100, 0, 0, 0, 0]), period: 5)
     == "0.02 0.01 -0.01 0.00 -0.01 0.00"
+}
+
+fn van_sold(year: Year, treatment: Treatment) -> Purchase {
+  Purchase { ..van, sold: Sale { year, treatment } }
+}
+
+test "a sale follows its year's own adjustment, and settles the years after it once" {
+  years = years_with([80, 60, 0, 0, 0])
+  expect amounts_of(van_sold(2025, :taxable), years, period: 5) == "800.00 0.00 -40.00 120.00"
+  expect amounts_of(van_sold(2025, :exempt), years, period: 5) == "800.00 0.00 -40.00 -480.00"
+}
+
+test "a sale in the year of purchase settles all the other years" {
+  expect amounts_of(van_sold(2024, :exempt), years_with([70]), period: 5)
+    == "800.00 -100.00 -560.00"
+}
+
+test "a sale in the period's last year, or later, has no years to settle" {
+  sold = van_sold(each(2025, 2026), :exempt)
+  expect amounts_of(sold, years_with([80, 80, 80]), period: 2) == "800.00 0.00 0.00"
+}
+
+test "a sale that doesn't pass the threshold closes the period for nothing" {
+  expect amounts_of(van_sold(2024, :taxable), years_with([90, 0, 0]), period: 5)
+    == "800.00 100.00 0.00"
+}
+
+test "a sale waits until its year is closed" {
+  expect amounts_of(van_sold(2024, :exempt), years_with([none]), period: 5) == "800.00"
+  expect amounts_of(van_sold(2025, :exempt), years_with([80, none]), period: 5) == "800.00 0.00"
 }

@@ -1,6 +1,6 @@
 // What the accountants know about a purchase.
 import time { Year }
-import ./amounts { Amount }
+import ./amounts { Amount, Percent }
 import ./shares { Use }
 
 pub type Name = Text where not it.is_blank(), "can't be blank"
@@ -11,11 +11,20 @@ pub data Purchase {
   tax: Amount,                        // the tax paid, from the invoice
   use: Use,                           // what it was bought for
   use_changes: List<UseChange> = [],  // in any order
+  sold: Sale? = none,
 }
 
 // The use for the whole of this year, and until the next change. A change in the year of purchase
 // says that the real use wasn't the intended one.
 pub data UseChange { year: Year, use: Use }
+
+// An asset's sale. It counts as that kind of use in every year of the period after this one.
+pub data Sale { year: Year, treatment: Treatment }
+
+pub table Treatment | share: Percent {
+  taxable           | 100
+  exempt            | 0
+}
 
 pub fn Purchase.use_in(self, year: Int) -> Use {
   // It's the latest change up to that year, or else what it was bought for.
