@@ -1,8 +1,40 @@
 // The rules of NOTES.md, as statements about the lines of one purchase. Only proofs use them.
 import ./amounts { Amount, Percent, is_nearest_cent }
+import ./books { Books, Rules }
 import ./calendar { TaxYear }
-import ./history { Line }
+import ./history { History, Line }
 import ./purchases { Purchase }
+
+// Every purchase has its history, in the same order.
+pub spec fn all_hold(histories: [History], books: Books, years: [TaxYear]) -> Bool {
+  histories.size == books.purchases.size and every i in 0..histories.size {
+    hold_for(histories[i], books.purchases[i], books.rules, years)
+  }
+}
+
+// The history keeps rules 2 to 5, with the period and the threshold that were supplied. Rule 1 is
+// a claim of every History.
+pub spec fn hold_for(history: History, purchase: Purchase, rules: Rules, years: [TaxYear]) -> Bool {
+  first = years.first() else return false
+  start = purchase.year - first.year
+  if not (0 <= start < years.size) { return false }
+  lines = history.lines
+  period = history.period
+  is_its_period = if purchase.asset is some(kind) {
+    rules.periods.get(kind) == period
+  } else {
+    period == 1
+  }
+
+  history.purchase == purchase.id
+    and history.tax == purchase.tax
+    and is_its_period
+    and settles_at_true_share(lines, purchase, years[start])
+    and stays_within_period(lines, purchase, period)
+    and adjusts_past_threshold(lines, purchase.tax, period, rules.threshold)
+    and revisits_each_year(lines, purchase, years[start..], period)
+    and settles_sale_once(lines, purchase, years[start..], period)
+}
 
 // Rule 1. After every line, the amounts so far add up to between zero and the tax paid.
 pub spec fn stays_within_tax(lines: [Line], tax: Amount) -> Bool {

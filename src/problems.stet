@@ -5,6 +5,16 @@ pub type Problem =
   | year_out_of_order(found: Year, previous: Year)
   | no_first_estimate(Year)
   | no_final_sales(Year)
+  | in_purchase(id: Text, Mistake)
+
+pub type Mistake =
+  | repeated_id
+  | unknown_kind(Text)
+  | unknown_year(Year)
+  | before_purchase(Year)
+  | used_after_sale(Year)
+  | two_uses(Year)
+  | not_an_asset
 
 pub Problem is Shown {
   fn text(self) -> Text {
@@ -13,6 +23,21 @@ pub Problem is Shown {
         "year {found} comes after {previous}, but the years must be in order, with no gaps"
       :no_first_estimate(year) => "year {year} needs an estimate, since it's the first"
       :no_final_sales(year) => "year {year} needs its final sales, since a later year follows it"
+      :in_purchase(id, mistake) => "purchase \"{id}\": {mistake}"
+    }
+  }
+}
+
+pub Mistake is Shown {
+  fn text(self) -> Text {
+    match self {
+      :repeated_id => "another purchase has the same id"
+      :unknown_kind(kind) => "the rules have no period for an asset of the kind \"{kind}\""
+      :unknown_year(year) => "{year} isn't one of the books' years"
+      :before_purchase(year) => "it's sold or changes use in {year}, before it was bought"
+      :used_after_sale(year) => "it changes use in {year}, after it was sold"
+      :two_uses(year) => "it has two changes of use in {year}"
+      :not_an_asset => "only an asset can be sold, or change use in a later year"
     }
   }
 }

@@ -10,6 +10,7 @@ pub data Purchase {
   year: Year,
   tax: Amount,                        // the tax paid, from the invoice
   use: Use,                           // what it was bought for
+  asset: Name? = none,                // its kind, if it's a long-lived asset
   use_changes: List<UseChange> = [],  // in any order
   sold: Sale? = none,
 }

@@ -1,0 +1,87 @@
+// All that the accountants supply, and the checks that it has to pass.
+import time { Year }
+import ./amounts { Percent }
+import ./calendar { TaxYear, YearFigures }
+import ./guarantees
+import ./history { History }
+import ./problems { Mistake, Problem }
+import ./purchases { Purchase }
+import ./shares { Rounding }
+import ./spread { Period }
+
+pub data Books { rules: Rules, years: List<YearFigures>, purchases: List<Purchase> }
+
+// A country's rules. None has a default, since a wrong guess would give a plausible wrong return.
+pub data Rules {
+  rounding: Rounding,  // of each year's true share
+  threshold: Percent,  // the percentage points that an asset's change of share has to exceed
+  periods: Map<Text, Period>,  // for each kind of asset
+}
+
+// Checks every purchase, and follows it through the years.
+pub fn Books.histories(self, years: [TaxYear]) -> List<History> {
+  proved require calendar.is_run(years)
+
+  claim if succeeds { guarantees.all_hold(result, self, years) }
+
+  var histories = List<History>(), ids = Set<Str>()
+  for purchase in @purchases {
+    if ids.has(purchase.id) { fail Problem.in_purchase(purchase.id, :repeated_id) }
+    ids.add(purchase.id)
+
+    history = checked_history(purchase, @rules, years) catch mistake {
+      fail Problem.in_purchase(purchase.id, mistake)
+    }
+
+    histories.push(history)
+  }
+
+  histories
+}
+
+fn checked_history(purchase: Purchase, rules: Rules, years: [TaxYear]) -> History {
+  proved require calendar.is_run(years)
+
+  claim if succeeds { guarantees.hold_for(result, purchase, rules, years) }
+
+  start = position_of(purchase.year, years)
+  period = period_of(purchase, rules)
+  check_use_changes(purchase, years)
+  if purchase.sold is some(sale) {
+    if purchase.asset is none { fail Mistake.not_an_asset }
+    check_event_year(purchase, sale.year, years)
+  }
+
+  history.follow(purchase, years[start..], period, rules.threshold)
+}
+
+fn period_of(purchase: Purchase, rules: Rules) -> Period {
+  kind = purchase.asset else return 1
+  rules.periods.get(kind) else fail Mistake.unknown_kind(kind)
+}
+
+fn check_use_changes(purchase: Purchase, years: [TaxYear]) {
+  var changed = Set<Year>()
+  for change in purchase.use_changes {
+    year = change.year
+    check_event_year(purchase, year, years)
+    if purchase.asset is none and year > purchase.year { fail Mistake.not_an_asset }
+    if purchase.sold is some(sale) and year > sale.year { fail Mistake.used_after_sale(year) }
+    if changed.has(year) { fail Mistake.two_uses(year) }
+    changed.add(year)
+  }
+}
+
+// A year past the end of the books is refused too, or a mistyped one would hide a sale for good.
+fn check_event_year(purchase: Purchase, year: Year, years: [TaxYear]) {
+  if year < purchase.year { fail Mistake.before_purchase(year) }
+  _ = position_of(year, years)
+}
+
+fn position_of(year: Year, years: [TaxYear]) -> Size {
+  if years.first() is some(first) and 0 <= year - first.year < years.size {
+    return year - first.year
+  }
+
+  fail Mistake.unknown_year(year)
+}

@@ -1,0 +1,80 @@
+import ./purchases { Sale, UseChange }
+
+const rules = Rules {
+  rounding: Rounding { places: 0, direction: :up },
+  threshold: 10,
+  periods: Map.of_pairs([("equipment", 2), ("building", 10)]),
+}
+
+const van = Purchase { id: "van", year: 2025, tax: 1000, use: :mixed, asset: "equipment" }
+
+// Follows these purchases through 2024 to 2027, whose true shares are 90%, 80%, 70% and 60%.
+fn histories_of(purchases: [Purchase]) -> List<History> {
+  years = List.filled_by(4, i => TaxYear {
+    year: 2024 + i,
+    estimate: 50,
+    true_share: Percent.units(9000 - 1000 * i),
+  })
+
+  Books { rules, years: [], purchases }.histories(years)
+}
+
+fn van_changed_in(years: [Year]) -> Purchase {
+  Purchase { ..van, use_changes: years.map(year => UseChange { year, use: :exempt }) }
+}
+
+fn sale_in(year: Year) -> Sale { Sale { year, treatment: :taxable } }
+
+test "each purchase is followed from its own year, for its own kind's period" {
+  shed = Purchase { ..van, id: "shed", asset: "building" }
+  rent = Purchase { ..van, id: "rent", year: 2024, asset: none }
+  expect histories_of([van, shed, rent]).map(h => "{h.purchase} {h.period} {h.reclaimed()}")
+    == ["van 2 800.00", "shed 10 780.00", "rent 1 900.00"]
+}
+
+test "an invoice can't be claimed twice" {
+  expect histories_of([van, Purchase { ..van, year: 2026 }]) fails :in_purchase("van", :repeated_id)
+}
+
+test "an asset needs a period" {
+  expect histories_of([Purchase { ..van, asset: "boat" }]) fails :in_purchase(
+    _,
+    :unknown_kind("boat"),
+  )
+}
+
+test "a year outside the books is refused" {
+  purchase = each(
+    Purchase { ..van, year: 2023 },
+    Purchase { ..van, year: 2028 },
+    Purchase { ..van, sold: sale_in(2028) },
+    van_changed_in([9999]),
+  )
+
+  expect histories_of([purchase]) fails :in_purchase(_, :unknown_year(_))
+}
+
+test "nothing happens to an asset before it's bought" {
+  purchase = each(van_changed_in([2024]), Purchase { ..van, sold: sale_in(2024) })
+  expect histories_of([purchase]) fails :in_purchase(_, :before_purchase(2024))
+}
+
+test "an asset's use can change in the year of its sale, but not after it" {
+  changed = van_changed_in([2026])
+  expect histories_of([Purchase { ..changed, sold: sale_in(2026) }])[0].reclaimed() == 400
+  expect histories_of([Purchase { ..changed, sold: sale_in(2025) }]) fails :in_purchase(
+    _,
+    :used_after_sale(2026),
+  )
+}
+
+test "a year has one use" {
+  expect histories_of([van_changed_in([2026, 2027, 2026])]) fails :in_purchase(_, :two_uses(2026))
+}
+
+test "only an asset is sold, or changes use after its first year" {
+  expect histories_of([Purchase { ..van_changed_in([2025]), asset: none }])[0].reclaimed() == 0
+
+  purchase = each(van_changed_in([2026]), Purchase { ..van, sold: sale_in(2025) })
+  expect histories_of([Purchase { ..purchase, asset: none }]) fails :in_purchase(_, :not_an_asset)
+}
