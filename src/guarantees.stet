@@ -1,9 +1,10 @@
-// The rules of NOTES.md, as statements about the lines of one purchase. Only proofs use them.
+// The rules of NOTES.md, as statements about a report's lines. Only proofs use them.
 import ./amounts { Amount, Percent, is_nearest_cent }
 import ./books { Books, Rules }
 import ./calendar { TaxYear }
 import ./history { History, Line }
 import ./purchases { Purchase }
+import ./report { YearReturn }
 
 // Every purchase has its history, in the same order.
 pub spec fn all_hold(histories: [History], books: Books, years: [TaxYear]) -> Bool {
@@ -150,4 +151,45 @@ pub spec fn is_yearly_line(line: Line, purchase: Purchase, year: TaxYear) -> Boo
     and line.year == year.year
     and line.years == 1
     and line.new_share == purchase.use_in(year.year).share(true_share)
+}
+
+// Rule 6. Each return has just the histories' lines of its year, and no line is left without a
+// return. That its totals are the sums of its lines is a claim of every YearReturn.
+pub spec fn traces_every_line(years: [YearReturn], histories: [History]) -> Bool {
+  lines = histories.flat_map(history => history.lines)
+  sorts_lines(years, lines)
+}
+
+pub spec fn sorts_lines(years: [YearReturn], lines: [Line]) -> Bool {
+  is_exact = every i in 0..years.size {
+    years[i].year == years[0].year + i and years[i].lines == dated(lines, years[i].year)
+  }
+
+  is_exact and every line in lines {
+    years.size > 0 and 0 <= line.year - years[0].year < years.size
+  }
+}
+
+pub spec fn dated(lines: [Line], year: Int) -> [Line] { lines.filter(line => line.year == year) }
+
+// Adding a line to its own year's return keeps the lines sorted.
+pub proof fn one_more_line(before: [YearReturn], after: [YearReturn], sorted: [Line], line: Line) {
+  require sorts_lines(before, sorted), after.size == before.size
+  require before.size > 0 and 0 <= line.year - before[0].year < before.size
+  require every i in 0..after.size {
+    after[i].year == before[i].year
+      and after[i].lines
+        == if before[i].year == line.year { before[i].lines + [line] } else { before[i].lines }
+  }
+
+  claim sorts_lines(after, sorted + [line])
+
+  prove every i in 0..after.size { after[i].lines == dated(sorted + [line], after[i].year) } by {
+    dated_one_more(sorted, line, after[i].year)
+  }
+}
+
+proof fn dated_one_more(lines: [Line], line: Line, year: Int) {
+  spec earlier = dated(lines, year)
+  claim dated(lines + [line], year) == if line.year == year { earlier + [line] } else { earlier }
 }

@@ -5,6 +5,7 @@ pub type Problem =
   | year_out_of_order(found: Year, previous: Year)
   | no_first_estimate(Year)
   | no_final_sales(Year)
+  | too_much_tax
   | in_purchase(id: Text, Mistake)
 
 pub type Mistake =
@@ -23,6 +24,7 @@ pub Problem is Shown {
         "year {found} comes after {previous}, but the years must be in order, with no gaps"
       :no_first_estimate(year) => "year {year} needs an estimate, since it's the first"
       :no_final_sales(year) => "year {year} needs its final sales, since a later year follows it"
+      :too_much_tax => "the purchases' tax adds up to more than an amount can hold"
       :in_purchase(id, mistake) => "purchase \"{id}\": {mistake}"
     }
   }

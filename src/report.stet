@@ -1,0 +1,89 @@
+// The library's entry point: `settle` turns a set of books into a return for each year.
+import time { Year }
+import ./amounts { Money, Percent }
+import ./books { Books }
+import ./calendar { TaxYear }
+import ./guarantees
+import ./history { History, Line }
+import ./problems { Problem }
+import ./purchases { Purchase }
+
+// The same lines twice: by year, and by purchase.
+pub data Report { years: List<YearReturn>, histories: List<History> }
+
+pub type YearReturn {
+  pub readonly year: Year,
+  pub readonly estimate: Percent,
+  pub readonly true_share: Percent?,  // none while the year is open
+  pub readonly provisional: Money,    // claimed during the year, on its own purchases
+  // at its end: an extra claim if positive, a repayment if negative
+  pub readonly correction: Money,
+  pub readonly lines: List<Line>,  // in the order of the purchases
+}
+  claim @provisional == @lines.filter(line => line.reason is :provisional).sum(line => line.amount)
+  claim @provisional + @correction == @lines.sum(line => line.amount)
+
+pub fn settle(books: Books) -> Report {
+  claim if succeeds {
+    tax_years = result.years.map(each => each.tax_year())
+    calendar.come_from(tax_years, books.years, books.rules.rounding)
+      and guarantees.all_hold(result.histories, books, tax_years)
+  }
+
+  claim if succeeds { guarantees.traces_every_line(result.years, result.histories) }
+
+  years = calendar.tax_years(books.years, books.rules.rounding)
+  check_total_tax(books.purchases)
+  histories = books.histories(years)
+  Report { years: gather(histories, years), histories }
+}
+
+// No year's total can be further from zero than all the tax together, so it's enough that this
+// fits.
+fn check_total_tax(purchases: [Purchase]) {
+  var total: Money = 0
+  for purchase in purchases {
+    total = total.checked_add(purchase.tax) else fail Problem.too_much_tax
+  }
+}
+
+fn gather(histories: [History], years: [TaxYear]) -> List<YearReturn> {
+  proved require calendar.is_run(years)
+
+  claim result.map(each => each.tax_year()) == years
+  claim guarantees.traces_every_line(result, histories)
+
+  var gathered = years.map(year => YearReturn.new(year))
+  for at, history in histories {
+    invariant gathered.map(each => each.tax_year()) == years
+    invariant guarantees.traces_every_line(gathered, histories[..at])
+
+    spec done = histories[..at].flat_map(each => each.lines)
+    for done_lines, line in history.lines {
+      invariant gathered.map(each => each.tax_year()) == years
+      invariant guarantees.sorts_lines(gathered, done + history.lines[..done_lines])
+
+      spec before = gathered
+      spec sorted = done + history.lines[..done_lines]
+      gathered[line.year - years[0].year].add(line)
+      proof guarantees.one_more_line(before, gathered, sorted, line)
+      prove sorted + [line] == done + history.lines[..done_lines + 1]
+    }
+  }
+
+  gathered
+}
+
+fn YearReturn.new(tax_year: TaxYear) -> YearReturn {
+  TaxYear { year, estimate, true_share } = tax_year
+  YearReturn { year, estimate, true_share, provisional: 0, correction: 0, lines: [] }
+}
+
+spec fn YearReturn.tax_year(self) -> TaxYear {
+  TaxYear { year: @year, estimate: @estimate, true_share: @true_share }
+}
+
+fn YearReturn.add(edit self, take line: Line) {
+  if line.reason is :provisional { @provisional += line.amount } else { @correction += line.amount }
+  @lines.push(line)
+}
