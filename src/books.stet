@@ -1,4 +1,5 @@
 // All that the accountants supply, and the checks that it has to pass.
+import json { Json }
 import time { Year }
 import ./amounts { Percent }
 import ./calendar { TaxYear, YearFigures }
@@ -10,6 +11,7 @@ import ./shares { Rounding }
 import ./spread { Period }
 
 pub data Books { rules: Rules, years: List<YearFigures>, purchases: List<Purchase> }
+pub Books is Json
 
 // A country's rules. None has a default, since a wrong guess would give a plausible wrong return.
 pub data Rules {

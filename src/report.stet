@@ -1,4 +1,5 @@
 // The library's entry point: `settle` turns a set of books into a return for each year.
+import json { Json }
 import time { Year }
 import ./amounts { Money, Percent }
 import ./books { Books }
@@ -22,6 +23,8 @@ pub type YearReturn {
 }
   claim @provisional == @lines.filter(line => line.reason is :provisional).sum(line => line.amount)
   claim @provisional + @correction == @lines.sum(line => line.amount)
+
+pub YearReturn is Json
 
 pub fn settle(books: Books) -> Report {
   claim if succeeds {

@@ -1,0 +1,13 @@
+#!/bin/sh
+# Runs the built program, $PROGRAM, on the example.
+set -e
+books="$(dirname "$0")/../examples/wholesaler.json"
+
+"$PROGRAM" "$books" > out
+grep -qF '"correction":-5280.00' out
+
+code=0
+echo '{}' | "$PROGRAM" - > out 2> err || code=$?
+test "$code" = 1
+test ! -s out
+grep -qF 'rules' err
