@@ -3,6 +3,7 @@ import tasks
 import server/scenarios { CommandResult, run_command }
 
 const example: [u8] = embed "../examples/wholesaler.json"
+const example_report: [u8] = embed "../examples/wholesaler.txt"
 
 fn example_text() -> Text { example.utf8() else panic("the example is text") }
 
@@ -15,14 +16,25 @@ fn refusal(message: Str, exit_code: u8 = 1) -> CommandResult {
 }
 
 test "books are read from a file or from standard input" with scenarios {
+  printed = CommandResult { stdout: example_report.utf8_lossy() }
   with_tool(() => {
-    printed = run_command("books.json")
-    expect printed.stdout.contains(
-      `"true_share":70.00,"provisional":227800.40,"correction":-725.05`
-    )
+    expect run_command("books.json") == printed
     expect run_command("-", input: example_text()) == printed
     expect run_command("x") == refusal(`"x": no such file or folder`, exit_code: 2)
   })
+}
+
+test "--json prints the returns for another program" with scenarios {
+  totals = `"true_share":70.00,"provisional":227800.40,"correction":-725.05`
+  with_tool(() => {
+    expect run_command("books.json --json").stdout.contains(totals)
+  })
+}
+
+test "a year may end in an extra claim, or in nothing" {
+  heading = each(("60", "2024: claim 725.05 more\n"), ("70", "2024: nothing to repay or claim\n"))
+  input = example_text().replace(`"estimate": 80`, `"estimate": ` + heading.0)
+  expect answer(input, false).starts_with(heading.1)
 }
 
 // Each of these is one slip in the example.
@@ -51,6 +63,6 @@ test "damaged books never crash or hang the program" (position: u16, new_byte: u
   index = Int(position) % input.size
   if new_byte is some(byte) { input[index] = byte } else { input.truncate(index) }
   _ = tasks.isolated(limits: tasks.Limits { cpu: :total(1s), memory: 1 << 28 }, () => {
-    _ = answer(input) catch _ { "" }
+    _ = answer(input, false) catch _ { "" }
   })
 }

@@ -1,9 +1,12 @@
 #!/bin/sh
 # Runs the built program, $PROGRAM, on the example.
 set -e
-books="$(dirname "$0")/../examples/wholesaler.json"
+example="$(dirname "$0")/../examples/wholesaler"
 
-"$PROGRAM" "$books" > out
+"$PROGRAM" "$example.json" > out
+diff "$example.txt" out
+
+"$PROGRAM" "$example.json" --json > out
 grep -qF '"correction":-5280.00' out
 
 code=0

@@ -1,0 +1,55 @@
+// Lays out a report for people to read.
+import unicode
+import ./amounts { Money, Percent }
+import ./history { Line, Reason }
+import ./report { YearReturn }
+
+pub fn year_return(year: YearReturn) -> Text {
+  "{year.year}: {outcome(year)}\n{basis(year)}\n{line_table(year.lines)}"
+}
+
+fn outcome(year: YearReturn) -> Text {
+  if year.true_share is none { return "still open" }
+  if year.correction < 0 { return "repay {money(-year.correction)}" }
+  if year.correction > 0 { return "claim {money(year.correction)} more" }
+  "nothing to repay or claim"
+}
+
+fn basis(year: YearReturn) -> Text {
+  claimed =
+    "Claimed {money(year.provisional)} during the year, on an estimate of {percent(year.estimate)}."
+  share = year.true_share else return claimed
+  "{claimed} The true share is {percent(share)}."
+}
+
+fn line_table(lines: [Line]) -> Text {
+  if lines.is_empty() { return "" }
+
+  var rows: List<List<Text>> = [["year", "purchase", "reason", "from", "to", "amount", "total"]]
+  for line in lines {
+    rows.push([
+      "{line.year}",
+      line.purchase,
+      reason(line),
+      percent(line.old_share),
+      percent(line.new_share),
+      money(line.amount),
+      money(line.total),
+    ])
+  }
+
+  unicode.format_table(rows, [:left, :left, :left, :right, :right, :right, :right])
+}
+
+fn reason(line: Line) -> Text {
+  match line.reason {
+    :provisional => "provisional"
+    :settlement => "settlement"
+    :yearly_use => "yearly use"
+    :sale => "sale, {line.years.with_noun("year", "years")} left"
+  }
+}
+
+fn money(amount: Money) -> Text { amount.text().with_commas() }
+
+fn percent(share: Percent) -> Text { "{share.text().without_trailing_zeros()}%" }
