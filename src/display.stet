@@ -1,11 +1,17 @@
 // Lays out a report for people to read.
+import printf
 import unicode
 import ./amounts { Money, Percent }
-import ./history { Line, Reason }
+import ./history { History, Line }
 import ./report { YearReturn }
 
 pub fn year_return(year: YearReturn) -> Text {
   "{year.year}: {outcome(year)}\n{basis(year)}\n{line_table(year.lines)}"
+}
+
+pub fn purchase_history(history: History) -> Text {
+  id = printf.replace_control_chars(history.purchase)
+  "{id}: reclaimed {money(history.reclaimed())} of {money(history.tax)}\n{line_table(history.lines)}"
 }
 
 fn outcome(year: YearReturn) -> Text {

@@ -1,4 +1,5 @@
 // Follows one purchase through the years, and lists all that's reclaimed or repaid on it.
+import json { Json }
 import time { Year }
 import ./amounts { Amount, Money, Percent, fraction_of, whole }
 import ./calendar { TaxYear }
@@ -24,6 +25,8 @@ pub data Line {
   amount: Money,       // reclaimed if positive, and repaid if negative
   total: Amount,       // all that's reclaimed on the purchase, after this line
 }
+
+pub Line is Json
 
 // A purchase that isn't an asset has a period of one year.
 pub type History {

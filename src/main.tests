@@ -37,6 +37,39 @@ test "a year may end in an extra claim, or in nothing" {
   expect answer(input, false).starts_with(heading.1)
 }
 
+test "--year prints one return" with scenarios {
+  with_tool(() => {
+    expect run_command("books.json --year 2027").stdout == """
+      2027: still open
+      Claimed 702.00 during the year, on an estimate of 78%.
+      year  purchase  reason       from   to  amount   total
+      2027  software  provisional    0%  78%  702.00  702.00
+
+      """
+    expect run_command("books.json --year 2025 --json").stdout.starts_with(`{"year":2025,`)
+    expect run_command("books.json --year 2030") == refusal("the books have no year 2030")
+  })
+}
+
+test "--purchase prints one history" with scenarios {
+  with_tool(() => {
+    expect run_command("books.json --purchase forklift").stdout == """
+      forklift: reclaimed 4,740.00 of 6,000.00
+      year  purchase  reason              from    to    amount     total
+      2024  forklift  provisional           0%   80%  4,800.00  4,800.00
+      2024  forklift  settlement           80%   70%   -600.00  4,200.00
+      2025  forklift  yearly use           70%   55%   -180.00  4,020.00
+      2026  forklift  yearly use           70%   78%      0.00  4,020.00
+      2026  forklift  sale, 2 years left   70%  100%    720.00  4,740.00
+
+      """
+    expect run_command("books.json --purchase audit --json").stdout
+      .starts_with(`[{"purchase":"audit","year":2024,`)
+    expect run_command("books.json --purchase boat") == refusal(`the books have no purchase "boat"`)
+    expect run_command("books.json --purchase audit --year 2024").exit_code == 2
+  })
+}
+
 // Each of these is one slip in the example.
 table Slip       | right: Str        | wrong: Str | message: Str {
   misspelled     | `"sold"`          | `"sould"`  | `"purchases[2]": line 17: sould isn't allowed here. Did you mean sold?`

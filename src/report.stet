@@ -41,6 +41,14 @@ pub fn settle(books: Books) -> Report {
   Report { years: gather(histories, years), histories }
 }
 
+pub fn Report.return_for(self, year: Int) -> read YearReturn? {
+  @years.first_where(each => each.year == year)
+}
+
+pub fn Report.history_of(self, purchase_id: Str) -> read History? {
+  @histories.first_where(each => each.purchase == purchase_id)
+}
+
 // No year's total can be further from zero than all the tax together, so it's enough that this
 // fits.
 fn check_total_tax(purchases: [Purchase]) {
