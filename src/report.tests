@@ -1,5 +1,6 @@
 import ./books { Rules }
 import ./calendar { YearFigures }
+import ./model { Plan }
 import ./purchases { Sale }
 import ./shares { Rounding, Sales }
 
@@ -46,4 +47,32 @@ test "the most tax that fits is settled, and a cent more is refused" {
   largest = Purchase { ..rent, tax: Money.units(Int.max_value()), use: :taxable }
   expect totals_of([largest])[0] == "2024: 92233720368547758.07 0.00 rent,rent"
   expect totals_of([largest, Purchase { ..rent, id: "pen", tax: 0.01 }]) fails :too_much_tax
+}
+
+test "the report agrees with a plain model" (plan: Plan) {
+  books = plan.books()
+  found = settle(books).years
+  expect found.size == books.years.size
+  for each in found {
+    expected = model.lines_in(each.year, books)
+    expect each.lines.map(line => "{line.purchase} {line.reason.name} {line.amount.units}")
+      == expected.map(line => "{line.id} {line.reason} {line.cents}")
+    expect each.correction.units
+      == expected.filter(line => line.reason != "provisional").sum(line => line.cents)
+  }
+}
+
+test "entering later years never changes a settled one" (plan: Plan, kept: u8) {
+  books = plan.books()
+  count = 1 + kept % books.years.size
+  last = books.years[count - 1].year
+
+  var earlier = Books { ..books, years: copy books.years[..count] }
+  earlier.purchases.retain(purchase => purchase.year <= last)
+  for edit purchase in earlier.purchases {
+    purchase.use_changes.retain(change => change.year <= last)
+    if purchase.sold is some(sale) and sale.year > last { purchase.sold = none }
+  }
+
+  expect settle(earlier).years == settle(books).years[..count]
 }

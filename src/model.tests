@@ -1,0 +1,176 @@
+// A slow, plain version of the rules, written from SPEC.md and NOTES.md, and a way to generate
+// valid books. It shares the library's input types, but none of its functions.
+import ./amounts { Amount, Percent }
+import ./books { Books, Rules }
+import ./calendar { YearFigures }
+import ./purchases { Purchase, Sale, Treatment, UseChange }
+import ./shares { Rounding, Sales, Use }
+
+pub data ModelLine { id: Text, reason: Text, cents: Int }
+
+// The lines of one year, each found by working out the purchase's total before and after it.
+pub fn lines_in(year: Int, books: Books) -> List<ModelLine> {
+  var lines = List<ModelLine>()
+  for purchase in books.purchases {
+    var reclaimed = 0
+    for (when, reason, shares) in stages(purchase, books) {
+      total = mean_share_of(purchase.tax, shares)
+      if when == year {
+        lines.push(ModelLine { id: purchase.id, reason, cents: total - reclaimed })
+      }
+
+      reclaimed = total
+    }
+  }
+
+  lines
+}
+
+// Each event in a purchase's life, with the share that each year of its period has afterward.
+fn stages(purchase: Purchase, books: Books) -> List<(Int, Text, List<Int>)> {
+  bought = Int(purchase.year)
+  period = if purchase.asset is some(kind) {
+    books.rules.periods.get(kind) else panic("it's planned")
+  } else {
+    1
+  }
+
+  threshold = books.rules.threshold.units
+  estimated = share_for(purchase.use, estimate_in(bought, books))
+  var found: List<(Int, Text, List<Int>)> = [
+    (bought, "provisional", List.filled(period, estimated)),
+  ]
+  var use = purchase.use, settled = 0, shares = List<Int>()
+
+  for year in bought..bought + period {
+    of_year = true_share_in(year, books) else break
+    for change in purchase.use_changes {
+      if change.year == year { use = change.use }
+    }
+
+    share = share_for(use, of_year)
+    if year == bought {
+      settled = share
+      shares = List.filled(period, settled)
+      found.push((year, "settlement", shares))
+    } else {
+      if (share - settled).abs() > threshold { shares[year - bought] = share }
+      found.push((year, "yearly_use", shares))
+    }
+
+    if purchase.sold is some(sale) and sale.year == year and year < bought + period - 1 {
+      deemed = if sale.treatment is :taxable { 10_000 } else { 0 }
+      for later in year + 1..bought + period {
+        if (deemed - settled).abs() > threshold { shares[later - bought] = deemed }
+      }
+
+      found.push((year, "sale", shares))
+      break
+    }
+  }
+
+  found
+}
+
+fn mean_share_of(tax: Amount, shares: [Int]) -> Int {
+  divisor = i128(shares.size) * 10_000
+  Int((2 * i128(tax.units) * shares.sum() + divisor) / (2 * divisor))
+}
+
+fn share_for(use: Use, of_year: Int) -> Int {
+  match use {
+    :taxable => 10_000
+    :exempt => 0
+    :mixed => of_year
+    :measured(part) => part.units
+  }
+}
+
+fn estimate_in(year: Int, books: Books) -> Int {
+  if books.years.first_where(each => each.year == year)?.estimate is some(given) {
+    return given.units
+  }
+
+  true_share_in(year - 1, books) else panic("the year before is closed")
+}
+
+// Counts up through the allowed shares until the next one would be too high.
+fn true_share_in(year: Int, books: Books) -> Int? {
+  figures = try books.years.first_where(each => each.year == year)
+  sales = try figures.sales
+  all_sales = i128(sales.taxable.units) + sales.exempt.units
+  if all_sales == 0 { return estimate_in(year, books) }
+
+  step = 100 / 10.pow(books.rules.rounding.places)
+  exact = i128(sales.taxable.units) * 10_000
+  var below = 0
+  for stride in [100, step] {
+    while all_sales * (below + stride) <= exact { below += stride }
+  }
+
+  goes_up = match books.rules.rounding.direction {
+    :up => all_sales * below < exact
+    :nearest => all_sales * (below + step) - exact <= exact - all_sales * below
+    :down => false
+  }
+
+  if goes_up { below + step } else { below }
+}
+
+// Books that are valid by construction. The periods are short, so that the years outlast them.
+pub data Plan {
+  rounding: Rounding,
+  threshold: Percent,
+  first_estimate: Percent,
+  years: [(Percent?, Sales); 8],
+  is_last_open: Bool,
+  purchases: List<PlannedPurchase>,
+}
+
+pub data PlannedPurchase {
+  tax_cents: u32,
+  use: Use,
+  bought: Offset,
+  period: ShortPeriod?,
+  uses: [Use?; 8],
+  sold: (Offset, Treatment)?,
+}
+
+type Offset = Int where 0 <= it < 8
+type ShortPeriod = Int where 1 <= it <= 10
+
+pub fn Plan.books(self) -> Books {
+  var years = List.filled_by(8, i => YearFigures {
+    year: 2020 + i,
+    estimate: @years[i].0,
+    sales: @years[i].1,
+  })
+
+  years[0].estimate = @first_estimate
+  if @is_last_open { years[7].sales = none }
+
+  var rules = Rules { rounding: @rounding, threshold: @threshold, periods: Map() }
+  for period in 1..=10 { rules.periods["kind {period}"] = period }
+
+  purchases = List.filled_by(@purchases.size, i => @purchases[i].purchase("purchase {i}"))
+  Books { rules, years, purchases }
+}
+
+fn PlannedPurchase.purchase(self, id: Str) -> Purchase {
+  var purchase = Purchase { id, year: 2020 + @bought, tax: Amount.units(@tax_cents), use: @use }
+  var last_used = Int(@bought)
+  if @period is some(period) {
+    purchase.asset = "kind {period}"
+    last_used = 7
+    if @sold is some((delay, treatment)) {
+      last_used = @bought + delay % (8 - @bought)
+      purchase.sold = Sale { year: 2020 + last_used, treatment }
+    }
+  }
+
+  for i in reverse @bought..last_used + 1 {
+    if @uses[i] is some(use) { purchase.use_changes.push(UseChange { year: 2020 + i, use }) }
+  }
+
+  purchase
+}
