@@ -6,7 +6,7 @@ import ./shares { Rounding, Sales }
 
 // What the accountants supply for a year. With no estimate, it uses the last year's true share.
 // With no sales it's still open, which only the last year may be.
-pub data YearFigures { year: Year, estimate: Percent?, sales: Sales? }
+pub data YearFigures { year: Year, estimate: Percent? = none, sales: Sales? = none }
 
 // `true_share` is none while the year is open.
 pub data TaxYear { year: Year, estimate: Percent, true_share: Percent? }
