@@ -23,3 +23,24 @@ SPEC.md names no country, and countries answer these differently. Each says what
 5. A sale settles all of an asset's remaining years once, and nothing is adjusted after it.
 6. A year's repayment or extra claim is exactly the sum of its lines, and each line names a purchase.
 7. Entering a later year never changes a year that we've already settled.
+
+## Other rules
+- A purchase's running total is rounded to the nearest cent, with a half going up, and a line is the
+  gap between two totals. So two years with the same change can differ by a cent.
+- A change that passes the threshold is adjusted in full, and not just by the part above it.
+- A use holds for a whole year. For a change partway through one, give a measured share for that year.
+- A change of use in the year of purchase corrects the intended use: the provisional claim goes by the
+  intended one, and the settlement by the real one. No threshold applies to a settlement.
+- An open year has only provisional claims. Its sales of assets and changes of use wait until it closes.
+- A sale or a change of use after an asset's period is accepted, and has no effect.
+- A taxable sale's extra claim isn't capped at the tax charged on that sale, as it is in some countries.
+- A year's sales are taken as given, so leave out any that your country excludes, such as sales of assets.
+- Every purchase, change of use and sale has to be in one of the books' years. So the books go back to
+  the oldest asset that's still followed.
+- These are refused too: a repeated or blank id, a kind of asset with no period, a sale or a change of
+  use before the purchase, a change of use after the sale, two changes in one year, a sale or a later
+  change of something that isn't an asset, and a JSON name that isn't known. Only the first mistake
+  is reported, and nothing is settled.
+- Tax and sales can't be negative. Enter a credit note by lowering the purchase's tax, which restates
+  its earlier years.
+- Years run from 0 to 9999, and all the purchases' tax together can be at most 92,233,720,368,547,758.07.
