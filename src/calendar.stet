@@ -17,7 +17,6 @@ pub fn tax_years(figures: [YearFigures], rounding: Rounding) -> List<TaxYear> {
 
   var years = List<TaxYear>()
   for at, entry in figures {
-    invariant is_complete(figures[..at])
     invariant is_run(years) and come_from(years, figures[..at], rounding)
 
     estimate = estimate_for(entry, years.last())

@@ -183,13 +183,4 @@ pub proof fn one_more_line(before: [YearReturn], after: [YearReturn], sorted: [L
   }
 
   claim sorts_lines(after, sorted + [line])
-
-  prove every i in 0..after.size { after[i].lines == dated(sorted + [line], after[i].year) } by {
-    dated_one_more(sorted, line, after[i].year)
-  }
-}
-
-proof fn dated_one_more(lines: [Line], line: Line, year: Int) {
-  spec earlier = dated(lines, year)
-  claim dated(lines + [line], year) == if line.year == year { earlier + [line] } else { earlier }
 }

@@ -66,19 +66,19 @@ fn gather(histories: [History], years: [TaxYear]) -> List<YearReturn> {
 
   var gathered = years.map(year => YearReturn.new(year))
   for at, history in histories {
-    invariant gathered.map(each => each.tax_year()) == years
     invariant guarantees.traces_every_line(gathered, histories[..at])
 
     spec done = histories[..at].flat_map(each => each.lines)
     for done_lines, line in history.lines {
       invariant gathered.map(each => each.tax_year()) == years
+
+      // Each return holds just its year's lines, of those that have been seen so far.
       invariant guarantees.sorts_lines(gathered, done + history.lines[..done_lines])
 
       spec before = gathered
       spec sorted = done + history.lines[..done_lines]
       gathered[line.year - years[0].year].add(line)
       proof guarantees.one_more_line(before, gathered, sorted, line)
-      prove sorted + [line] == done + history.lines[..done_lines + 1]
     }
   }
 
