@@ -31,6 +31,7 @@ pub spec fn hold_for(history: History, purchase: Purchase, rules: Rules, years: 
     and history.tax == purchase.tax
     and is_its_period
     and settles_at_true_share(lines, purchase, years[start])
+    and traces_first_year(lines, purchase, years[start], period)
     and stays_within_period(lines, purchase, period)
     and adjusts_past_threshold(lines, purchase.tax, period, rules.threshold)
     and revisits_each_year(lines, purchase, years[start..], period)
@@ -61,6 +62,21 @@ pub spec fn settles_at_true_share(lines: [Line], purchase: Purchase, year: TaxYe
     and lines[1].year == purchase.year
     and lines[1].new_share == settled
     and is_nearest_cent(lines[1].total, purchase.tax.units * settled.units, 10_000)
+}
+
+// Rule 6. The claim is shown as going from nothing to the estimated share, and the settlement as
+// going on from there. Both cover the whole period.
+pub spec fn traces_first_year(
+  lines: [Line],
+  purchase: Purchase,
+  year: TaxYear,
+  period: Int,
+) -> Bool {
+  estimated = purchase.use.share(year.estimate)
+  claimed = lines.first() else return false
+  is_traced = claimed.old_share == 0 and claimed.new_share == estimated and claimed.years == period
+  settlement = lines.get(1) else return is_traced
+  is_traced and settlement.old_share == estimated and settlement.years == period
 }
 
 // Rule 3. No line is dated outside the adjustment period.

@@ -45,6 +45,7 @@ pub fn follow(purchase: Purchase, years: [TaxYear], period: Period, threshold: P
 
   claim result.purchase == purchase.id and result.tax == purchase.tax and result.period == period
   claim guarantees.settles_at_true_share(result.lines, purchase, years[0])
+  claim guarantees.traces_first_year(result.lines, purchase, years[0], period)
   claim guarantees.stays_within_period(result.lines, purchase, period)
   claim guarantees.adjusts_past_threshold(result.lines, purchase.tax, period, threshold)
   claim guarantees.revisits_each_year(result.lines, purchase, years, period)

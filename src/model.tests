@@ -6,28 +6,36 @@ import ./calendar { YearFigures }
 import ./purchases { Purchase, Sale, Treatment, UseChange }
 import ./shares { Rounding, Sales, Use }
 
-pub data ModelLine { id: Text, reason: Text, cents: Int }
+// Shares are in hundredths of a point, and money is in cents.
+pub data ModelLine {
+  id: Text,
+  year: Int,
+  reason: Text,
+  from: Int,
+  to: Int,
+  years: Int,
+  cents: Int,
+  total: Int,
+}
 
-// The lines of one year, each found by working out the purchase's total before and after it.
-pub fn lines_in(year: Int, books: Books) -> List<ModelLine> {
-  var lines = List<ModelLine>()
-  for purchase in books.purchases {
-    var reclaimed = 0
-    for (when, reason, shares) in stages(purchase, books) {
-      total = mean_share_of(purchase.tax, shares)
-      if when == year {
-        lines.push(ModelLine { id: purchase.id, reason, cents: total - reclaimed })
-      }
-
-      reclaimed = total
-    }
+// A purchase's lines, each found by working out its total before and after it.
+pub fn lines_of(purchase: Purchase, books: Books) -> List<ModelLine> {
+  var lines = List<ModelLine>(), reclaimed = 0
+  for stage in stages(purchase, books) {
+    Stage { year, reason, from, to, years, shares } = stage
+    total = mean_share_of(purchase.tax, shares)
+    cents = total - reclaimed
+    lines.push(ModelLine { id: purchase.id, year, reason, from, to, years, cents, total })
+    reclaimed = total
   }
 
   lines
 }
 
-// Each event in a purchase's life, with the share that each year of its period has afterward.
-fn stages(purchase: Purchase, books: Books) -> List<(Int, Text, List<Int>)> {
+// An event in a purchase's life. `shares` has the share of each year of its period afterward.
+data Stage { year: Int, reason: Text, from: Int, to: Int, years: Int, shares: List<Int> }
+
+fn stages(purchase: Purchase, books: Books) -> List<Stage> {
   bought = Int(purchase.year)
   period = if purchase.asset is some(kind) {
     books.rules.periods.get(kind) else panic("it's planned")
@@ -37,10 +45,10 @@ fn stages(purchase: Purchase, books: Books) -> List<(Int, Text, List<Int>)> {
 
   threshold = books.rules.threshold.units
   estimated = share_for(purchase.use, estimate_in(bought, books))
-  var found: List<(Int, Text, List<Int>)> = [
-    (bought, "provisional", List.filled(period, estimated)),
+  var use = purchase.use, settled = 0, shares = List.filled(period, estimated)
+  var found: List<Stage> = [
+    Stage { year: bought, reason: "provisional", from: 0, to: estimated, years: period, shares },
   ]
-  var use = purchase.use, settled = 0, shares = List<Int>()
 
   for year in bought..bought + period {
     of_year = true_share_in(year, books) else break
@@ -52,19 +60,28 @@ fn stages(purchase: Purchase, books: Books) -> List<(Int, Text, List<Int>)> {
     if year == bought {
       settled = share
       shares = List.filled(period, settled)
-      found.push((year, "settlement", shares))
+      found.push(Stage {
+        year,
+        reason: "settlement",
+        from: estimated,
+        to: settled,
+        years: period,
+        shares,
+      })
     } else {
       if (share - settled).abs() > threshold { shares[year - bought] = share }
-      found.push((year, "yearly_use", shares))
+      found.push(Stage { year, reason: "yearly_use", from: settled, to: share, years: 1, shares })
     }
 
     if purchase.sold is some(sale) and sale.year == year and year < bought + period - 1 {
       deemed = if sale.treatment is :taxable { 10_000 } else { 0 }
+      var years = 0
       for later in year + 1..bought + period {
+        years += 1
         if (deemed - settled).abs() > threshold { shares[later - bought] = deemed }
       }
 
-      found.push((year, "sale", shares))
+      found.push(Stage { year, reason: "sale", from: settled, to: deemed, years, shares })
       break
     }
   }
@@ -86,7 +103,7 @@ fn share_for(use: Use, of_year: Int) -> Int {
   }
 }
 
-fn estimate_in(year: Int, books: Books) -> Int {
+pub fn estimate_in(year: Int, books: Books) -> Int {
   if books.years.first_where(each => each.year == year)?.estimate is some(given) {
     return given.units
   }
@@ -95,7 +112,7 @@ fn estimate_in(year: Int, books: Books) -> Int {
 }
 
 // Counts up through the allowed shares until the next one would be too high.
-fn true_share_in(year: Int, books: Books) -> Int? {
+pub fn true_share_in(year: Int, books: Books) -> Int? {
   figures = try books.years.first_where(each => each.year == year)
   sales = try figures.sales
   all_sales = i128(sales.taxable.units) + sales.exempt.units

@@ -1,6 +1,6 @@
 import ./books { Rules }
 import ./calendar { YearFigures }
-import ./model { Plan }
+import ./model { ModelLine, Plan }
 import ./purchases { Sale }
 import ./shares { Rounding, Sales }
 
@@ -49,14 +49,35 @@ test "the most tax that fits is settled, and a cent more is refused" {
   expect totals_of([largest, Purchase { ..rent, id: "pen", tax: 0.01 }]) fails :too_much_tax
 }
 
+fn as_modeled(line: Line) -> ModelLine {
+  // This names every field, so that a new one can't be left out of the comparison.
+  Line { purchase, year, reason, old_share, new_share, years: covered, amount, total } = line
+  ModelLine {
+    id: purchase,
+    year,
+    reason: reason.name,
+    from: old_share.units,
+    to: new_share.units,
+    years: covered,
+    cents: amount.units,
+    total: total.units,
+  }
+}
+
 test "the report agrees with a plain model" (plan: Plan) {
   books = plan.books()
-  found = settle(books).years
-  expect found.size == books.years.size
-  for each in found {
-    expected = model.lines_in(each.year, books)
-    expect each.lines.map(line => "{line.purchase} {line.reason.name} {line.amount.units}")
-      == expected.map(line => "{line.id} {line.reason} {line.cents}")
+  found = settle(books)
+  histories = books.purchases.map(purchase => model.lines_of(purchase, books))
+  expect found.histories.map(each => each.lines.map(as_modeled)) == histories
+
+  expect found.years.map(each => each.year) == books.years.map(each => each.year)
+  for each in found.years {
+    expected = histories.flat_map(lines => lines.filter(line => line.year == each.year))
+    expect each.lines.map(as_modeled) == expected
+    expect each.estimate.units == model.estimate_in(each.year, books)
+    expect each.true_share?.units == model.true_share_in(each.year, books)
+    expect each.provisional.units
+      == expected.filter(line => line.reason == "provisional").sum(line => line.cents)
     expect each.correction.units
       == expected.filter(line => line.reason != "provisional").sum(line => line.cents)
   }
