@@ -34,6 +34,7 @@ pub spec fn hold_for(history: History, purchase: Purchase, rules: Rules, years: 
     and traces_first_year(lines, purchase, years[start], period)
     and stays_within_period(lines, purchase, period)
     and adjusts_past_threshold(lines, purchase.tax, period, rules.threshold)
+    and rounds_only_totals(lines, purchase.tax, period, rules.threshold)
     and revisits_each_year(lines, purchase, years[start..], period)
     and settles_sale_once(lines, purchase, years[start..], period)
 }
@@ -112,6 +113,40 @@ pub spec fn is_fair_adjustment(
   if -threshold.units <= change <= threshold.units { return cents == 0 }
   divisor = period * 10_000
   -divisor < cents * divisor - tax.units * change * years < divisor
+}
+
+// Rounding never drifts. After every line, the total is the exact sum of what the lines so far
+// trace, rounded once to the nearest cent.
+pub spec fn rounds_only_totals(
+  lines: [Line],
+  tax: Amount,
+  period: Int,
+  threshold: Percent,
+) -> Bool {
+  opaque
+  every i in 0..lines.size {
+    is_mean_share(lines[i].total, tax, traced(lines[..i + 1], threshold), period)
+  }
+}
+
+// `total` is the tax at the mean of a period's shares, which add up to `shares`.
+pub spec fn is_mean_share(total: Amount, tax: Amount, shares: Int, period: Int) -> Bool {
+  opaque
+  is_nearest_cent(total, tax.units * shares, period * 10_000)
+}
+
+// The sum of (new share − old share) × years, in hundredths of a point, leaving out the adjustments
+// that don't pass the threshold.
+pub spec fn traced(lines: [Line], threshold: Percent) -> Int {
+  opaque
+  lines.sum(line => counted_change(line, threshold))
+}
+
+pub spec fn counted_change(line: Line, threshold: Percent) -> Int {
+  change = line.new_share.units - line.old_share.units
+  is_adjustment = line.reason is :yearly_use | :sale
+  if is_adjustment and -threshold.units <= change <= threshold.units { return 0 }
+  change * line.years
 }
 
 // Rule 4 again. Each closed year of the period, up to any sale, has one line for its use. Only a
@@ -199,4 +234,26 @@ pub proof fn one_more_line(before: [YearReturn], after: [YearReturn], sorted: [L
   }
 
   claim sorts_lines(after, sorted + [line])
+}
+
+// A history's newest line keeps its totals exact, if that line's own total is.
+pub proof fn one_more_total(history: History, threshold: Percent) {
+  require history.lines.size >= 1
+
+  spec earlier = history.lines[..history.lines.size - 1]
+  spec newest = history.lines[earlier.size]
+  spec shares = traced(earlier, threshold) + counted_change(newest, threshold)
+
+  require rounds_only_totals(earlier, history.tax, history.period, threshold)
+  require is_mean_share(newest.total, history.tax, shares, history.period)
+
+  claim traced(history.lines, threshold) == shares
+  claim rounds_only_totals(history.lines, history.tax, history.period, threshold)
+}
+
+// A share of the tax is the mean of a period in which every year has that share.
+pub proof fn same_share_each_year(total: Amount, tax: Amount, share: Percent, period: Int) {
+  require period >= 1 and is_nearest_cent(total, tax.units * share.units, 10_000)
+
+  claim is_mean_share(total, tax, share.units * period, period)
 }

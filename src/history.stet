@@ -14,7 +14,7 @@ pub type Reason =
   | sale         // all the years of the period that come after an asset's sale
 
 // `amount` is tax × (new_share − old_share) × years ÷ period, to within a cent, or 0 if it's an
-// adjustment that doesn't pass the threshold.
+// adjustment that doesn't pass the threshold. `total` is their exact sum, to the nearest cent.
 pub data Line {
   purchase: Name,
   year: Year,
@@ -48,6 +48,7 @@ pub fn follow(purchase: Purchase, years: [TaxYear], period: Period, threshold: P
   claim guarantees.traces_first_year(result.lines, purchase, years[0], period)
   claim guarantees.stays_within_period(result.lines, purchase, period)
   claim guarantees.adjusts_past_threshold(result.lines, purchase.tax, period, threshold)
+  claim guarantees.rounds_only_totals(result.lines, purchase.tax, period, threshold)
   claim guarantees.revisits_each_year(result.lines, purchase, years, period)
   claim guarantees.settles_sale_once(result.lines, purchase, years, period)
 
@@ -55,10 +56,13 @@ pub fn follow(purchase: Purchase, years: [TaxYear], period: Period, threshold: P
   estimated = purchase.use.share(years[0].estimate)
   claimed = fraction_of(purchase.tax, estimated.units, whole)
   history.add(purchase.year, :provisional, 0, estimated, period, claimed)
+  proof guarantees.same_share_each_year(claimed, purchase.tax, estimated, period)
+  proof guarantees.one_more_total(history, threshold)
 
   settled = share_in(purchase, years[0]) else return history
   var asset = Spread.new(purchase.tax, period, settled)
   history.add(purchase.year, :settlement, estimated, settled, period, asset.reclaimed())
+  proof guarantees.one_more_total(history, threshold)
 
   years_owned = if purchase.sold is some(sale) { sale.year - purchase.year + 1 } else { years.size }
   for age in 1..min(period, years_owned) {
@@ -66,6 +70,8 @@ pub fn follow(purchase: Purchase, years: [TaxYear], period: Period, threshold: P
     invariant history.reclaimed() == asset.reclaimed() and asset.open_years == period - age
     invariant asset.tax == purchase.tax and asset.period == period and asset.settled == settled
     invariant guarantees.adjusts_past_threshold(history.lines, purchase.tax, period, threshold)
+    invariant guarantees.rounds_only_totals(history.lines, purchase.tax, period, threshold)
+    invariant guarantees.traced(history.lines, threshold) == asset.all_shares()
     invariant age <= guarantees.closed_years(years)
     invariant every past in 1..age {
       guarantees.is_yearly_line(history.lines[past + 1], purchase, years[past])
@@ -74,12 +80,14 @@ pub fn follow(purchase: Purchase, years: [TaxYear], period: Period, threshold: P
     share = share_in(purchase, years[age]) else return history
     asset.close(1, share, threshold)
     history.add(years[age].year, :yearly_use, settled, share, 1, asset.reclaimed())
+    proof guarantees.one_more_total(history, threshold)
   }
 
   remaining = asset.open_years
   if purchase.sold is some(sale) and remaining > 0 {
     asset.close(remaining, sale.treatment.share, threshold)
     history.add(sale.year, :sale, settled, sale.treatment.share, remaining, asset.reclaimed())
+    proof guarantees.one_more_total(history, threshold)
   }
 
   history

@@ -74,6 +74,14 @@ test "rounding never repays more than was reclaimed" {
     == "0.02 0.01 -0.01 0.00 -0.01 0.00"
 }
 
+test "rounding doesn't drift over a long period" {
+  // Each year repays 2.5 cents. Rounding each of those alike would end 19 cents out.
+  years = years_with(List.filled_by(40, i => if i == 0 { 100 } else { 0 }))
+  history = follow(Purchase { ..van, tax: 1 }, years, 40, 10)
+  expect history.lines[1..6].map(line => "{line.total}").join(" ") == "1.00 0.98 0.95 0.93 0.90"
+  expect history.reclaimed() == 0.03
+}
+
 fn van_sold(year: Year, treatment: Treatment) -> Purchase {
   Purchase { ..van, sold: Sale { year, treatment } }
 }

@@ -1,7 +1,7 @@
 // An asset's tax, spread evenly over the years of its adjustment period. Every year starts at the
 // share that was settled for the year of purchase, and is then closed once, at a share of its own.
 import ./amounts { Amount, Percent, fraction_of, whole }
-import ./guarantees { is_fair_adjustment }
+import ./guarantees { is_fair_adjustment, is_mean_share }
 
 // A number of years, counting the year of purchase. The calendar has no room for more.
 pub type Period = Int where 1 <= it <= 9999
@@ -44,5 +44,10 @@ pub fn Spread.close(edit self, years: Size, share: Percent, threshold: Percent) 
 
 // The tax at the mean of all the years' shares.
 pub fn Spread.reclaimed(self) -> Amount {
-  fraction_of(@tax, @closed_shares + @open_years * @settled.units, @period * whole)
+  claim is_mean_share(result, @tax, @all_shares(), @period)
+
+  fraction_of(@tax, @all_shares(), @period * whole)
 }
+
+// The sum of every year's share, closed or open, in hundredths of a point.
+pub fn Spread.all_shares(self) -> Int { @closed_shares + @open_years * @settled.units }

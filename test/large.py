@@ -7,6 +7,7 @@ import subprocess
 import sys
 from collections import Counter
 from decimal import Decimal
+from fractions import Fraction
 
 PERIODS = {"equipment": 5, "building": 20, "monument": 9999}
 RULES = {"rounding": {"places": 0, "direction": "up"}, "threshold": 10, "periods": PERIODS}
@@ -53,21 +54,33 @@ def longest_life():
     return {"rules": RULES, "years": years_from(0, 9999), "purchases": [monument]}
 
 
+def exact_amount(line, tax, period):
+    """The formula for a line, from nothing but its own trace, and with no rounding."""
+    change = Fraction(line["new_share"] - line["old_share"])
+    if line["reason"] in ("yearly_use", "sale") and abs(change) <= RULES["threshold"]:
+        return 0
+    return tax * change / 100 * line["years"] / period
+
+
 def check(books):
     with open("books.json", "w") as file:
         json.dump(books, file)
     output = subprocess.check_output([os.environ["PROGRAM"], "books.json", "--json"])
 
     purchases = {purchase["id"]: purchase for purchase in books["purchases"]}
-    reclaimed, sold = Counter(), set()
+    reclaimed, exact, sold = Counter(), Counter(), set()
     for year in json.loads(output, parse_float=Decimal):
         assert year["provisional"] + year["correction"] == sum(l["amount"] for l in year["lines"])
         for line in year["lines"]:
             name = line["purchase"]
             purchase = purchases[name]
+            period = PERIODS.get(purchase.get("asset"), 1)
             reclaimed[name] += line["amount"]
+            exact[name] += exact_amount(line, purchase["tax"], period)
+            assert line["total"] == reclaimed[name], line
+            assert -1 < 200 * (Fraction(line["total"]) - exact[name]) <= 1, line
             assert 0 <= reclaimed[name] <= purchase["tax"], line
-            assert 0 <= year["year"] - purchase["year"] < PERIODS.get(purchase.get("asset"), 1), line
+            assert 0 <= year["year"] - purchase["year"] < period, line
             assert name not in sold, line
             if line["reason"] == "sale":
                 sold.add(name)
