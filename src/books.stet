@@ -9,6 +9,7 @@ import ./problems { Mistake, Problem }
 import ./purchases { Purchase }
 import ./shares { Rounding }
 import ./spread { Period }
+import ./validity
 
 pub data Books { rules: Rules, years: List<YearFigures>, purchases: List<Purchase> }
 pub Books is Json
@@ -24,10 +25,16 @@ pub data Rules {
 pub fn Books.histories(self, years: [TaxYear]) -> List<History> {
   proved require calendar.is_run(years)
 
+  spec first_year = years.first()?.year else 0
+
+  claim succeeds == validity.are_good_purchases(@purchases, @rules, first_year, years.size)
   claim if succeeds { guarantees.all_hold(result, self, years) }
 
   var histories = List<History>(), ids = Set<Str>()
-  for purchase in @purchases {
+  for at, purchase in @purchases {
+    invariant validity.are_good_purchases(@purchases[..at], @rules, first_year, years.size)
+    invariant every id: Str { ids.has(id) == @purchases[..at].any(each => each.id == id) }
+
     if ids.has(purchase.id) { fail Problem.in_purchase(purchase.id, :repeated_id) }
     ids.add(purchase.id)
 
@@ -44,6 +51,8 @@ pub fn Books.histories(self, years: [TaxYear]) -> List<History> {
 fn checked_history(purchase: Purchase, rules: Rules, years: [TaxYear]) -> History {
   proved require calendar.is_run(years)
 
+  claim succeeds
+    == validity.is_good_purchase(purchase, rules, years.first()?.year else 0, years.size)
   claim if succeeds { guarantees.hold_for(result, purchase, rules, years) }
 
   start = position_of(purchase.year, years)
@@ -63,8 +72,18 @@ fn period_of(purchase: Purchase, rules: Rules) -> Period {
 }
 
 fn check_use_changes(purchase: Purchase, years: [TaxYear]) {
+  proved require years.size >= 1 and years[0].year <= purchase.year
+
+  claim succeeds == validity.has_good_changes(purchase, years[0].year + years.size)
+
   var changed = Set<Year>()
-  for change in purchase.use_changes {
+  for at, change in purchase.use_changes {
+    invariant every seen in changed {
+      any i in 0..at { purchase.use_changes[i].year == seen }
+    }
+
+    invariant every i in 0..at { changed.has(purchase.use_changes[i].year) }
+
     year = change.year
     check_event_year(purchase, year, years)
     if purchase.asset is none and year > purchase.year { fail Mistake.not_an_asset }

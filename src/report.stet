@@ -8,6 +8,7 @@ import ./guarantees
 import ./history { History, Line }
 import ./problems { Problem }
 import ./purchases { Purchase }
+import ./validity
 
 // The same lines twice: by year, and by purchase.
 pub data Report { years: List<YearReturn>, histories: List<History> }
@@ -27,6 +28,7 @@ pub type YearReturn {
 pub YearReturn is Json
 
 pub fn settle(books: Books) -> Report {
+  claim succeeds == validity.are_good(books)
   claim if succeeds {
     tax_years = result.years.map(each => each.tax_year())
     calendar.come_from(tax_years, books.years, books.rules.rounding)
@@ -52,6 +54,8 @@ pub fn Report.history_of(self, purchase_id: Str) -> read History? {
 // No year's total can be further from zero than all the tax together, so it's enough that this
 // fits.
 fn check_total_tax(purchases: [Purchase]) {
+  claim succeeds == (validity.total_tax(purchases) <= Int.max_value())
+
   var total: Money = 0
   for purchase in purchases {
     total = total.checked_add(purchase.tax) else fail Problem.too_much_tax
