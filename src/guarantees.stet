@@ -46,6 +46,14 @@ pub spec fn stays_within_tax(lines: [Line], tax: Amount) -> Bool {
   }
 }
 
+// The lines are in date order, so those totals are the ones that the returns pass through. Only
+// the first line is a provisional claim.
+pub spec fn is_in_order(lines: [Line]) -> Bool {
+  every i in 1..lines.size {
+    lines[i - 1].year <= lines[i].year and lines[i].reason is not :provisional
+  }
+}
+
 // Rule 2. The first line claims on the estimate. If the year is closed, the second one brings the
 // total to the true share, and if it's open there's no other.
 pub spec fn settles_at_true_share(lines: [Line], purchase: Purchase, year: TaxYear) -> Bool {

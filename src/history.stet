@@ -36,6 +36,7 @@ pub type History {
   pub readonly lines: List<Line> = [],
 }
   claim guarantees.stays_within_tax(@lines, @tax)
+  claim guarantees.is_in_order(@lines)
   claim every line in @lines { line.purchase == @purchase }
 
 // `years` runs from the year of purchase to the end of the books.
@@ -113,6 +114,7 @@ fn History.add(
   total: Amount,
 ) {
   proved require total <= @tax
+  proved require if @lines.last() is some(last) { last.year <= year and reason is not :provisional }
 
   amount = total - @reclaimed()
   @lines.push(Line {

@@ -5,6 +5,7 @@ import ./amounts { Money, Percent }
 import ./books { Books }
 import ./calendar { TaxYear }
 import ./guarantees
+import ./headroom
 import ./history { History, Line }
 import ./problems { Problem }
 import ./purchases { Purchase }
@@ -28,6 +29,8 @@ pub type YearReturn {
 pub YearReturn is Json
 
 pub fn settle(books: Books) -> Report {
+  claim never panics
+  claim terminates
   claim succeeds == validity.are_good(books)
   claim if succeeds {
     tax_years = result.years.map(each => each.tax_year())
@@ -40,6 +43,7 @@ pub fn settle(books: Books) -> Report {
   years = calendar.tax_years(books.years, books.rules.rounding)
   check_total_tax(books.purchases)
   histories = books.histories(years)
+  prove headroom.total_tax(histories) == validity.total_tax(books.purchases)
   Report { years: gather(histories, years), histories }
 }
 
@@ -64,20 +68,33 @@ fn check_total_tax(purchases: [Purchase]) {
 
 fn gather(histories: [History], years: [TaxYear]) -> List<YearReturn> {
   proved require calendar.is_run(years)
+  proved require headroom.total_tax(histories) <= Int.max_value()
+  proved require every history in histories {
+    every line in history.lines {
+      years.size > 0 and 0 <= line.year - years[0].year < years.size
+    }
+  }
 
+  claim never panics
   claim result.map(each => each.tax_year()) == years
   claim guarantees.traces_every_line(result, histories)
 
   var gathered = years.map(year => YearReturn.new(year))
   for at, history in histories {
     invariant guarantees.traces_every_line(gathered, histories[..at])
+    invariant every each in gathered {
+      headroom.is_within(each, headroom.total_tax(histories[..at]))
+    }
 
+    spec limit = headroom.total_tax(histories[..at])
+    prove 0 <= limit and limit + history.tax.units <= headroom.total_tax(histories)
     spec done = histories[..at].flat_map(each => each.lines)
     for done_lines, line in history.lines {
       invariant gathered.map(each => each.tax_year()) == years
 
       // Each return holds just its year's lines, of those that have been seen so far.
       invariant guarantees.sorts_lines(gathered, done + history.lines[..done_lines])
+      invariant every each in gathered { headroom.is_partway(each, limit, history, done_lines) }
 
       spec before = gathered
       spec sorted = done + history.lines[..done_lines]

@@ -1,8 +1,8 @@
 import ./books { Rules }
 import ./calendar { YearFigures }
 import ./model { ModelLine, Plan }
-import ./purchases { Sale }
-import ./shares { Rounding, Sales }
+import ./purchases { Sale, UseChange }
+import ./shares { Rounding, Sales, Use }
 
 const rules = Rules {
   rounding: Rounding { places: 0, direction: :up },
@@ -47,6 +47,18 @@ test "the most tax that fits is settled, and a cent more is refused" {
   largest = Purchase { ..rent, tax: Money.units(Int.max_value()), use: :taxable }
   expect totals_of([largest])[0] == "2024: 92233720368547758.07 0.00 rent,rent"
   expect totals_of([largest, Purchase { ..rent, id: "pen", tax: 0.01 }]) fails :too_much_tax
+}
+
+test "the most tax that fits can all be repaid, or all be claimed, at one year's end" {
+  (intended, real, totals) = each(
+    (Use.taxable, Use.exempt, "92233720368547758.07 -92233720368547758.07"),
+    (Use.exempt, Use.taxable, "0.00 92233720368547758.07"),
+  )
+
+  use_changes: List<UseChange> = [UseChange { year: 2024, use: real }]
+  pen = Purchase { id: "pen", year: 2024, tax: 0.01, use: intended, use_changes }
+  rest = Purchase { ..pen, id: "rest", tax: Money.units(Int.max_value() - 1) }
+  expect totals_of([pen, rest])[0] == "2024: {totals} pen,pen,rest,rest"
 }
 
 fn as_modeled(line: Line) -> ModelLine {
