@@ -111,7 +111,7 @@ fn YearReturn.new(tax_year: TaxYear) -> YearReturn {
   YearReturn { year, estimate, true_share, provisional: 0, correction: 0, lines: [] }
 }
 
-spec fn YearReturn.tax_year(self) -> TaxYear {
+pub spec fn YearReturn.tax_year(self) -> TaxYear {
   TaxYear { year: @year, estimate: @estimate, true_share: @true_share }
 }
 

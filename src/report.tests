@@ -95,17 +95,43 @@ test "the report agrees with a plain model" (plan: Plan) {
   }
 }
 
+// The books as they stood when their first `count` years had been entered.
+fn first_years_of(books: Books, count: Size) -> Books {
+  last = books.years[count - 1].year
+  var earlier = Books { ..books, years: copy books.years[..count] }
+  earlier.purchases.retain(purchase => purchase.year <= last)
+  forget_events_after(edit earlier, last)
+  earlier
+}
+
+fn forget_events_after(edit books: Books, year: Int) {
+  for edit purchase in books.purchases {
+    purchase.use_changes.retain(change => change.year <= year)
+    if purchase.sold is some(sale) and sale.year > year { purchase.sold = none }
+  }
+}
+
 test "entering later years never changes a settled one" (plan: Plan, kept: u8) {
   books = plan.books()
   count = 1 + kept % books.years.size
-  last = books.years[count - 1].year
+  expect settle(first_years_of(books, count)).years == settle(books).years[..count]
+}
 
-  var earlier = Books { ..books, years: copy books.years[..count] }
-  earlier.purchases.retain(purchase => purchase.year <= last)
-  for edit purchase in earlier.purchases {
-    purchase.use_changes.retain(change => change.year <= last)
-    if purchase.sold is some(sale) and sale.year > last { purchase.sold = none }
-  }
+test "closing a year leaves its provisional claims as they were made" (
+  plan: Plan,
+  kept: u8,
+  knows_events: Bool,
+) {
+  books = plan.books()
+  at = kept % books.years.size
+  var during = first_years_of(books, at + 1)
+  during.years[at].sales = none
+  if not knows_events { forget_events_after(edit during, during.years[at].year - 1) }
 
-  expect settle(earlier).years == settle(books).years[..count]
+  while_open = settle(during).years
+  in_the_end = settle(books).years
+  expect while_open[..at] == in_the_end[..at]
+  expect while_open[at].lines == in_the_end[at].lines.filter(line => line.reason is :provisional)
+  expect while_open[at].provisional == in_the_end[at].provisional
+  expect while_open[at].correction == 0
 }
