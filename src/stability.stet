@@ -2,6 +2,7 @@
 // entered afterward. Only proofs use this.
 part proofs/stability
 
+import ./amounts { Amount, Percent }
 import ./books { Books, Rules }
 import ./calendar { TaxYear, YearFigures }
 import ./guarantees
@@ -9,6 +10,64 @@ import ./history { History, Line }
 import ./purchases { Purchase }
 import ./report { Report, settle }
 import ./shares { Rounding }
+import ./validity
+
+// The first `count` returns depend on nothing that's dated after them.
+pub proof fn settled_years_stand(before: Books, after: Books, count: Size) {
+  require agree_on_first_years(before, after, count)
+
+  claim if settle(before) returns first and settle(after) returns second {
+    first.years[..count] == second.years[..count]
+  }
+
+  if settle(before) returns first and settle(after) returns second {
+    same_returns(before, first, after, second, count)
+  }
+}
+
+// Both have the same rules and figures for those years, and the same purchases in them, in the same
+// order. Later purchases may be anywhere among those, and may be of new kinds.
+spec fn agree_on_first_years(before: Books, after: Books, count: Size) -> Bool {
+  if not (1 <= count <= min(before.years.size, after.years.size)) { return false }
+  last = before.years[count - 1].year
+  before.rules.rounding == after.rules.rounding
+    and before.rules.threshold == after.rules.threshold
+    and before.years[..count] == after.years[..count]
+    and are_alike_until(last, before.purchases, before.rules, after.purchases, after.rules)
+}
+
+spec fn are_alike_until(
+  last: Int,
+  a: [Purchase],
+  a_rules: Rules,
+  b: [Purchase],
+  b_rules: Rules,
+) -> Bool {
+  a_bought = a.filter(purchase => purchase.year <= last)
+  b_bought = b.filter(purchase => purchase.year <= last)
+  a_bought.size == b_bought.size and every i in 0..a_bought.size {
+    is_bought_alike(a_bought[i], a_rules, b_bought[i], b_rules)
+      and has_events_of(a_bought[i], b_bought[i], last)
+      and has_events_of(b_bought[i], a_bought[i], last)
+  }
+}
+
+// `purchase` has each of the other's changes of use, and its sale, that are dated up to `last`.
+spec fn has_events_of(purchase: Purchase, other: Purchase, last: Int) -> Bool {
+  other.use_changes.all(change => change.year > last or purchase.use_changes.has(change))
+    and if other.sold is some(sale) { sale.year > last or purchase.sold == sale }
+}
+
+// That condition isn't too strict to meet. Adding later years and their purchases meets it.
+pub proof fn adding_later_entries_agrees(before: Books, after: Books) {
+  require before.years.size >= 1 and before.years.is_prefix_of(after.years)
+  require before.rules == after.rules and before.purchases.is_prefix_of(after.purchases)
+  require every added in after.purchases[before.purchases.size..] {
+    added.year > before.years[before.years.size - 1].year
+  }
+
+  claim agree_on_first_years(before, after, before.years.size)
+}
 
 // Closing a year leaves its provisional claims as they were made. `at` is the year's position.
 pub proof fn provisional_claims_stand(before: Books, after: Books, at: Size) {

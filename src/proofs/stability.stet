@@ -109,3 +109,257 @@ proof fn same_tax_years(
     same_tax_years(a, a_figures, b, b_figures, rounding, count - 1)
   }
 }
+
+// A purchase with its history, in books that have these rules and years.
+spec data Followed { purchase: Purchase, history: History, rules: Rules, years: [TaxYear] }
+
+spec fn is_sound(it_is: Followed) -> Bool {
+  Followed { purchase, history, rules, years } = it_is
+  calendar.is_run(years)
+    and guarantees.hold_for(history, purchase, rules, years)
+    and validity.is_good_purchase(purchase, rules, years[0].year, years.size)
+}
+
+// One purchase, in two sets of books that agree on their first `count` years.
+spec fn are_twins(a: Followed, b: Followed, count: Int) -> Bool {
+  is_sound(a)
+    and is_sound(b)
+    and 1 <= count <= min(a.years.size, b.years.size)
+    and a.years[..count] == b.years[..count]
+    and a.rules.threshold == b.rules.threshold
+    and a.purchase.year <= a.years[count - 1].year
+    and is_bought_alike(a.purchase, a.rules, b.purchase, b.rules)
+    and has_events_of(a.purchase, b.purchase, a.years[count - 1].year)
+    and has_events_of(b.purchase, a.purchase, a.years[count - 1].year)
+}
+
+proof fn same_use(a: Purchase, b: Purchase, end: Int, last: Int, year: Int) {
+  require validity.has_good_changes(a, end) and a.use == b.use and year <= last
+  require has_events_of(a, b, last) and has_events_of(b, a, last)
+
+  claim a.use_in(year) == b.use_in(year)
+}
+
+spec fn is_traced_alike(a: Line, b: Line) -> Bool {
+  a.purchase == b.purchase
+    and a.year == b.year
+    and a.reason == b.reason
+    and a.old_share == b.old_share
+    and a.new_share == b.new_share
+    and a.years == b.years
+}
+
+// If one has a line within those years, the other has a line with the same trace in the same place.
+proof fn same_trace(a: Followed, b: Followed, count: Int, i: Int) {
+  require are_twins(a, b, count)
+  require 0 <= i < a.history.lines.size and a.history.lines[i].year <= a.years[count - 1].year
+
+  claim i < b.history.lines.size and is_traced_alike(a.history.lines[i], b.history.lines[i])
+
+  last = a.years[count - 1].year
+  end = a.years[0].year + a.years.size
+  start = a.purchase.year - a.years[0].year
+  prove a.years[0] == b.years[0]
+    and a.years[start] == b.years[start]
+    and a.years[count - 1] == b.years[count - 1]
+  prove a.history.period == b.history.period
+  same_use(a.purchase, b.purchase, end, last, a.purchase.year)
+  same_use(a.purchase, b.purchase, end, last, a.history.lines[i].year)
+  if i < 2 {
+    prove i < b.history.lines.size and is_traced_alike(a.history.lines[i], b.history.lines[i])
+  } else if a.history.lines[i].reason is :sale {
+    prove i < b.history.lines.size and is_traced_alike(a.history.lines[i], b.history.lines[i])
+  } else {
+    prove guarantees.is_yearly_line(a.history.lines[i], a.purchase, a.years[start + i - 1])
+    prove a.years[start + i - 1] == b.years[start + i - 1]
+    prove i < b.history.lines.size
+      and guarantees.is_yearly_line(b.history.lines[i], b.purchase, b.years[start + i - 1])
+  }
+}
+
+// The traces fix the totals, and the totals fix the amounts.
+proof fn same_lines(a: History, b: History, threshold: Percent, count: Int) {
+  require a.tax == b.tax and a.period == b.period
+  require guarantees.rounds_only_totals(a.lines, a.tax, a.period, threshold)
+  require guarantees.rounds_only_totals(b.lines, b.tax, b.period, threshold)
+  require 0 <= count <= min(a.lines.size, b.lines.size)
+  require every i in 0..count { is_traced_alike(a.lines[i], b.lines[i]) }
+
+  claim a.lines[..count] == b.lines[..count]
+
+  if count > 0 {
+    same_lines(a, b, threshold, count - 1)
+    shares = guarantees.traced(a.lines[..count], threshold)
+    prove shares == guarantees.traced(b.lines[..count], threshold)
+    one_nearest_cent(a.lines[count - 1].total, b.lines[count - 1].total, a.tax, shares, a.period)
+  }
+}
+
+proof fn one_nearest_cent(a: Amount, b: Amount, tax: Amount, shares: Int, period: Int) {
+  require period >= 1
+  require guarantees.is_mean_share(a, tax, shares, period)
+    and guarantees.is_mean_share(b, tax, shares, period)
+
+  claim a == b
+}
+
+proof fn same_year_of_history(a: Followed, b: Followed, count: Int, year: Int) {
+  require are_twins(a, b, count) and year <= a.years[count - 1].year
+
+  claim guarantees.dated(a.history.lines, year) == guarantees.dated(b.history.lines, year)
+
+  last = a.years[count - 1].year
+  prove a.years[count - 1] == b.years[count - 1]
+  prove are_twins(b, a, count)
+  a_lines = a.history.lines
+  b_lines = b.history.lines
+  shared = a_lines.find_where(line => line.year > last) else a_lines.size
+  prove every i in 0..shared { i < b_lines.size and is_traced_alike(a_lines[i], b_lines[i]) } by {
+    same_trace(a, b, count, i)
+  }
+
+  if shared > 0 { same_trace(a, b, count, shared - 1) }
+  same_lines(a.history, b.history, a.rules.threshold, shared)
+  if shared < b_lines.size and b_lines[shared].year <= last { same_trace(b, a, count, shared) }
+  nothing_dated_after(a.history, shared, year)
+  nothing_dated_after(b.history, shared, year)
+}
+
+proof fn nothing_dated_after(history: History, count: Int, year: Int) {
+  require 0 <= count <= history.lines.size
+  require count == history.lines.size or history.lines[count].year > year
+
+  claim guarantees.dated(history.lines, year) == guarantees.dated(history.lines[..count], year)
+
+  decreases history.lines.size - count
+
+  if count < history.lines.size { nothing_dated_after(history, count + 1, year) }
+}
+
+spec fn are_sound(
+  purchases: [Purchase],
+  histories: [History],
+  rules: Rules,
+  years: [TaxYear],
+) -> Bool {
+  histories.size == purchases.size and every i in 0..purchases.size {
+    is_sound(Followed { purchase: purchases[i], history: histories[i], rules, years })
+  }
+}
+
+spec fn lines_in(year: Int, histories: [History]) -> [Line] {
+  guarantees.dated(histories.flat_map(history => history.lines), year)
+}
+
+proof fn same_year(
+  a: [Purchase],
+  a_histories: [History],
+  a_rules: Rules,
+  a_years: [TaxYear],
+  b: [Purchase],
+  b_histories: [History],
+  b_rules: Rules,
+  b_years: [TaxYear],
+  count: Int,
+  year: Int,
+) {
+  require are_sound(a, a_histories, a_rules, a_years)
+    and are_sound(b, b_histories, b_rules, b_years)
+  require 1 <= count <= min(a_years.size, b_years.size) and a_years[..count] == b_years[..count]
+  require a_rules.threshold == b_rules.threshold and year <= a_years[count - 1].year
+  require are_alike_until(a_years[count - 1].year, a, a_rules, b, b_rules)
+
+  claim lines_in(year, a_histories) == lines_in(year, b_histories)
+
+  decreases a.size + b.size
+
+  last = a_years[count - 1].year
+  i = a.size - 1
+  j = b.size - 1
+  if i >= 0 and a[i].year > last {
+    same_year(
+      a[..i],
+      a_histories[..i],
+      a_rules,
+      a_years,
+      b,
+      b_histories,
+      b_rules,
+      b_years,
+      count,
+      year,
+    )
+    nothing_dated_after(a_histories[i], 0, year)
+  } else if j >= 0 and b[j].year > last {
+    same_year(
+      a,
+      a_histories,
+      a_rules,
+      a_years,
+      b[..j],
+      b_histories[..j],
+      b_rules,
+      b_years,
+      count,
+      year,
+    )
+    nothing_dated_after(b_histories[j], 0, year)
+  } else if i >= 0 and j >= 0 {
+    same_year(
+      a[..i],
+      a_histories[..i],
+      a_rules,
+      a_years,
+      b[..j],
+      b_histories[..j],
+      b_rules,
+      b_years,
+      count,
+      year,
+    )
+    same_year_of_history(
+      Followed { purchase: a[i], history: a_histories[i], rules: a_rules, years: a_years },
+      Followed { purchase: b[j], history: b_histories[j], rules: b_rules, years: b_years },
+      count,
+      year,
+    )
+  }
+}
+
+proof fn same_returns(before: Books, first: Report, after: Books, second: Report, count: Size) {
+  require is_report_of(first, before) and is_report_of(second, after)
+  require validity.are_good(before) and validity.are_good(after)
+  require agree_on_first_years(before, after, count)
+
+  claim first.years[..count] == second.years[..count]
+
+  a_years = tax_years_of(first)
+  b_years = tax_years_of(second)
+  same_tax_years(a_years, before.years, b_years, after.years, before.rules.rounding, count)
+  report_is_sound(first, before)
+  report_is_sound(second, after)
+  prove every at in 0..count { first.years[at] == second.years[at] } by {
+    prove a_years[at] == b_years[at]
+    same_year(
+      before.purchases,
+      first.histories,
+      before.rules,
+      a_years,
+      after.purchases,
+      second.histories,
+      after.rules,
+      b_years,
+      count,
+      a_years[at].year,
+    )
+    prove first.years[at].lines == second.years[at].lines
+  }
+}
+
+proof fn report_is_sound(report: Report, books: Books) {
+  require is_report_of(report, books) and validity.are_good(books)
+
+  claim are_sound(books.purchases, report.histories, books.rules, tax_years_of(report))
+
+  prove calendar.is_run(tax_years_of(report))
+}
