@@ -100,7 +100,11 @@ fn share_in(purchase: Purchase, year: TaxYear) -> Percent? {
 }
 
 // All that's reclaimed on the purchase so far.
-pub fn History.reclaimed(self) -> Amount { @lines.last()?.total else 0 }
+pub fn History.reclaimed(self) -> Amount {
+  claim result == @lines.sum(line => line.amount) and result <= @tax
+
+  @lines.last()?.total else 0
+}
 
 // Adds the line that brings what's reclaimed to `total`. Only totals are ever rounded, and a line
 // is the gap between two of them, so rounding errors can't pile up past zero or the tax paid.

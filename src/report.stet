@@ -48,10 +48,16 @@ pub fn settle(books: Books) -> Report {
 }
 
 pub fn Report.return_for(self, year: Int) -> read YearReturn? {
+  claim (result is none) == @years.all(each => each.year != year)
+  claim if result is some(found) { found.year == year and @years.has(found) }
+
   @years.first_where(each => each.year == year)
 }
 
 pub fn Report.history_of(self, purchase_id: Str) -> read History? {
+  claim (result is none) == @histories.all(each => each.purchase != purchase_id)
+  claim if result is some(found) { found.purchase == purchase_id and @histories.has(found) }
+
   @histories.first_where(each => each.purchase == purchase_id)
 }
 
