@@ -31,6 +31,43 @@ test "--json prints the returns for another program" with scenarios {
   })
 }
 
+// The example's table is compared in full, but it doesn't show every field.
+test "the JSON has each line's whole trace" {
+  expect answer(example, true, year: 2025)
+    == [
+      `{"year":2025,"estimate":70.00,"true_share":55.00,"provisional":0.00,"correction":-180.00,"lines":[`,
+      `{"purchase":"forklift","year":2025,"reason":"yearly_use","old_share":70.00,"new_share":55.00,"years":1,"amount":-180.00,"total":4020.00},`,
+      `{"purchase":"warehouse","year":2025,"reason":"yearly_use","old_share":90.00,"new_share":90.00,"years":1,"amount":0.00,"total":180000.00}]}`,
+      "\n",
+    ].join("")
+  expect answer(example, true, purchase: "forklift")
+    == [
+      `[{"purchase":"forklift","year":2024,"reason":"provisional","old_share":0.00,"new_share":80.00,"years":5,"amount":4800.00,"total":4800.00},`,
+      `{"purchase":"forklift","year":2024,"reason":"settlement","old_share":80.00,"new_share":70.00,"years":5,"amount":-600.00,"total":4200.00},`,
+      `{"purchase":"forklift","year":2025,"reason":"yearly_use","old_share":70.00,"new_share":55.00,"years":1,"amount":-180.00,"total":4020.00},`,
+      `{"purchase":"forklift","year":2026,"reason":"yearly_use","old_share":70.00,"new_share":78.00,"years":1,"amount":0.00,"total":4020.00},`,
+      `{"purchase":"forklift","year":2026,"reason":"sale","old_share":70.00,"new_share":100.00,"years":2,"amount":720.00,"total":4740.00}]`,
+      "\n",
+    ].join("")
+}
+
+test "a year with no lines prints no table" {
+  input = example_text().replace(`"software", "year": 2027`, `"software", "year": 2026`)
+  expect answer(input, false, year: 2027)
+    == "2027: still open\nClaimed 0.00 during the year, on an estimate of 78%.\n"
+}
+
+test "an id can't forge a row, or send a terminal its codes" {
+  input = example_text().replace("software", `a\nb\u001b[2J`)
+  for printed in [
+    answer(input, false, year: 2027),
+    answer(input, false, purchase: "a\nb\u{1b}[2J"),
+  ] {
+    expect printed.contains("a\u{fffd}b\u{fffd}[2J")
+    expect not printed.contains("a\nb") and not printed.contains("\u{1b}")
+  }
+}
+
 test "a year may end in an extra claim, or in nothing" {
   heading = each(("60", "2024: claim 725.05 more\n"), ("70", "2024: nothing to repay or claim\n"))
   input = example_text().replace(`"estimate": 80`, `"estimate": ` + heading.0)
@@ -71,15 +108,26 @@ test "--purchase prints one history" with scenarios {
 }
 
 // Each of these is one slip in the example.
-table Slip       | right: Str        | wrong: Str | message: Str {
-  misspelled     | `"sold"`          | `"sould"`  | `"purchases[2]": line 17: sould isn't allowed here. Did you mean sold?`
-  negative       | "1250.50"         | "-1"       | `"purchases[1].tax": must be at least 0`
-  part_of_a_cent | "1250.50"         | "1.505"    | `"purchases[1].tax": must have at most 2 digits after the point`
-  over_all       | ": 90"            | ": 101"    | `"purchases[3].use.measured": must be 0 to 100`
-  no_period      | ": 5,"            | ": 0,"     | `"rules.periods.*, line 5": must be 1 to 9999`
-  blank_id       | "audit"           | " "        | `"purchases[1].id": can't be blank`
-  repeated_id    | "audit"           | "stock"    | `purchase "stock": another purchase has the same id`
-  no_estimate    | `"estimate": 80,` | ""         | "year 2024 needs an estimate, since it's the first"
+table Slip       | right: Str                 | wrong: Str                       | message: Str {
+  misspelled     | `"sold"`                   | `"sould"`                        | `"purchases[2]": line 17: sould isn't allowed here. Did you mean sold?`
+  negative       | "1250.50"                  | "-1"                             | `"purchases[1].tax": must be at least 0`
+  part_of_a_cent | "1250.50"                  | "1.505"                          | `"purchases[1].tax": must have at most 2 digits after the point`
+  over_all       | ": 90"                     | ": 101"                          | `"purchases[3].use.measured": must be 0 to 100`
+  no_period      | ": 5,"                     | ": 0,"                           | `"rules.periods.*, line 5": must be 1 to 9999`
+  blank_id       | "audit"                    | " "                              | `"purchases[1].id": can't be blank`
+  repeated_id    | "audit"                    | "stock"                          | `purchase "stock": another purchase has the same id`
+  no_estimate    | `"estimate": 80,`          | ""                               | "year 2024 needs an estimate, since it's the first"
+  skipped_year   | `{"year": 2025`            | `{"year": 2026`                  | "year 2026 comes after 2024, but the years must be in order, with no gaps"
+  left_open      | `{"year": 2027}`           | `{"year": 2027}, {"year": 2028}` | "year 2027 needs its final sales, since a later year follows it"
+  too_much_tax   | "42000"                    | "92233720368547758"              | "the purchases' tax adds up to more than an amount can hold"
+  tax_twice      | `"tax": 900`               | `"tax": 900, "tax": 1`           | `"purchases[4].tax": appears twice`
+  period_twice   | ": 5,"                     | `: 5, "equipment": 7,`           | `"rules.periods.*, line 5": appears twice`
+  unknown_kind   | `"building",`              | `"boat",`                        | `purchase "warehouse": the rules have no period for an asset of the kind "boat"`
+  unknown_year   | `2026, "treatment"`        | `2062, "treatment"`              | `purchase "forklift": 2062 isn't one of the books' years`
+  sold_early     | `"forklift", "year": 2024` | `"forklift", "year": 2027`       | `purchase "forklift": it's sold or changes use in 2026, before it was bought`
+  used_late      | `"use_changes"`            | `"sold": {"year": 2025, "treatment": "exempt"}, "use_changes"` | `purchase "warehouse": it changes use in 2026, after it was sold`
+  two_uses       | `"use_changes": [`         | `"use_changes": [{"year": 2026, "use": "mixed"}, ` | `purchase "warehouse": it has two changes of use in 2026`
+  not_an_asset   | `"asset": "equipment",`    | ""                               | `purchase "forklift": only an asset can be sold, or change use in a later year`
 }
 
 test "wrong books are refused with the reason, and nothing is printed" with scenarios {

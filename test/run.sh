@@ -14,3 +14,11 @@ echo '{}' | "$PROGRAM" - > out 2> err || code=$?
 test "$code" = 1
 test ! -s out
 grep -qF 'rules' err
+
+# Output that's lost mustn't look like a finished return.
+if [ -w /dev/full ]; then
+  code=0
+  "$PROGRAM" "$example.json" > /dev/full 2> err || code=$?
+  test "$code" = 3
+  grep -qF 'the output is incomplete' err
+fi
