@@ -32,6 +32,7 @@ pub fn Books.histories(self, years: [TaxYear]) -> List<History> {
 
   var histories = List<History>(), ids = Set<Str>()
   for at, purchase in @purchases {
+    // No purchase so far is mistaken, and `ids` has just their ids.
     invariant validity.are_good_purchases(@purchases[..at], @rules, first_year, years.size)
     invariant every id: Str { ids.has(id) == @purchases[..at].any(each => each.id == id) }
 

@@ -10,6 +10,7 @@ spec fn is_report_of(report: Report, books: Books) -> Bool {
     and guarantees.traces_every_line(report.years, report.histories)
 }
 
+// A provisional line is the first of some history, and that purchase is in the other books too.
 proof fn same_claims(before: Books, first: Report, after: Books, second: Report, at: Size) {
   require is_report_of(first, before) and is_report_of(second, after)
   require keeps_what_was_claimed_on(before, after, at)
@@ -22,14 +23,12 @@ proof fn same_claims(before: Books, first: Report, after: Books, second: Report,
   b_years = tax_years_of(second)
   same_tax_years(a_years, before.years, b_years, after.years, before.rules.rounding, at)
   prove a_years[at].year == b_years[at].year and a_years[at].estimate == b_years[at].estimate
-  prove a_years[0].year == b_years[0].year and a_years[at].year == a_years[0].year + at
   prove every line in first.years[at].lines {
     if line.reason is :provisional { second.years[at].lines.has(line) }
   } by {
     is_in_return(first, at, line)
     if first.histories.find_where(each => each.lines.has(line)) is some(i) {
       bought = before.purchases[i]
-      prove guarantees.hold_for(first.histories[i], bought, before.rules, a_years)
       claim_comes_first(first.histories[i], bought, before.rules, a_years, line)
       if after.purchases.find_where(
         kept => is_bought_alike(bought, before.rules, kept, after.rules)
@@ -46,7 +45,6 @@ proof fn same_claims(before: Books, first: Report, after: Books, second: Report,
           at,
         )
         prove second.histories[j].lines.has(line)
-        is_in_return(second, at, line)
       }
     }
   }
@@ -113,8 +111,8 @@ proof fn same_tax_years(
 // A purchase with its history, in books that have these rules and years.
 spec data Followed { purchase: Purchase, history: History, rules: Rules, years: [TaxYear] }
 
-spec fn is_sound(it_is: Followed) -> Bool {
-  Followed { purchase, history, rules, years } = it_is
+spec fn is_sound(followed: Followed) -> Bool {
+  Followed { purchase, history, rules, years } = followed
   calendar.is_run(years)
     and guarantees.hold_for(history, purchase, rules, years)
     and validity.is_good_purchase(purchase, rules, years[0].year, years.size)
@@ -133,6 +131,7 @@ spec fn are_twins(a: Followed, b: Followed, count: Int) -> Bool {
     and has_events_of(b.purchase, a.purchase, a.years[count - 1].year)
 }
 
+// No year has two changes of use, so their order doesn't matter.
 proof fn same_use(a: Purchase, b: Purchase, end: Int, last: Int, year: Int) {
   require validity.has_good_changes(a, end) and a.use == b.use and year <= last
   require has_events_of(a, b, last) and has_events_of(b, a, last)
@@ -165,11 +164,9 @@ proof fn same_trace(a: Followed, b: Followed, count: Int, i: Int) {
   prove a.history.period == b.history.period
   same_use(a.purchase, b.purchase, end, last, a.purchase.year)
   same_use(a.purchase, b.purchase, end, last, a.history.lines[i].year)
-  if i < 2 {
-    prove i < b.history.lines.size and is_traced_alike(a.history.lines[i], b.history.lines[i])
-  } else if a.history.lines[i].reason is :sale {
-    prove i < b.history.lines.size and is_traced_alike(a.history.lines[i], b.history.lines[i])
-  } else {
+
+  // Only a yearly line needs help, to find its year.
+  if i >= 2 and a.history.lines[i].reason is not :sale {
     prove guarantees.is_yearly_line(a.history.lines[i], a.purchase, a.years[start + i - 1])
     prove a.years[start + i - 1] == b.years[start + i - 1]
     prove i < b.history.lines.size
@@ -209,8 +206,6 @@ proof fn same_year_of_history(a: Followed, b: Followed, count: Int, year: Int) {
   claim guarantees.dated(a.history.lines, year) == guarantees.dated(b.history.lines, year)
 
   last = a.years[count - 1].year
-  prove a.years[count - 1] == b.years[count - 1]
-  prove are_twins(b, a, count)
   a_lines = a.history.lines
   b_lines = b.history.lines
   shared = a_lines.find_where(line => line.year > last) else a_lines.size
@@ -218,8 +213,9 @@ proof fn same_year_of_history(a: Followed, b: Followed, count: Int, year: Int) {
     same_trace(a, b, count, i)
   }
 
-  if shared > 0 { same_trace(a, b, count, shared - 1) }
   same_lines(a.history, b.history, a.rules.threshold, shared)
+
+  // By symmetry, `b` has no more lines in those years than `a` has.
   if shared < b_lines.size and b_lines[shared].year <= last { same_trace(b, a, count, shared) }
   nothing_dated_after(a.history, shared, year)
   nothing_dated_after(b.history, shared, year)
@@ -251,6 +247,7 @@ spec fn lines_in(year: Int, histories: [History]) -> [Line] {
   guarantees.dated(histories.flat_map(history => history.lines), year)
 }
 
+// Takes purchases off the ends of both lists: a later one by itself, or else a pair of twins.
 proof fn same_year(
   a: [Purchase],
   a_histories: [History],
@@ -336,10 +333,11 @@ proof fn same_returns(before: Books, first: Report, after: Books, second: Report
   a_years = tax_years_of(first)
   b_years = tax_years_of(second)
   same_tax_years(a_years, before.years, b_years, after.years, before.rules.rounding, count)
+
+  // Both reports have to be sound for `same_year` to compare them.
   report_is_sound(first, before)
-  report_is_sound(second, after)
+  report_is_sound(second, after)  // The argument is the same for each.
   prove every at in 0..count { first.years[at] == second.years[at] } by {
-    prove a_years[at] == b_years[at]
     same_year(
       before.purchases,
       first.histories,
@@ -352,7 +350,6 @@ proof fn same_returns(before: Books, first: Report, after: Books, second: Report
       count,
       a_years[at].year,
     )
-    prove first.years[at].lines == second.years[at].lines
   }
 }
 
@@ -360,6 +357,4 @@ proof fn report_is_sound(report: Report, books: Books) {
   require is_report_of(report, books) and validity.are_good(books)
 
   claim are_sound(books.purchases, report.histories, books.rules, tax_years_of(report))
-
-  prove calendar.is_run(tax_years_of(report))
 }
