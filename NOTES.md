@@ -22,7 +22,8 @@ SPEC.md names no country, and countries answer these differently. Each says what
 4. An asset is adjusted only when the change passes the threshold, and then by that year's part of it.
 5. A sale settles all of an asset's remaining years once, and nothing is adjusted after it.
 6. A year's repayment or extra claim is exactly the sum of its lines, and each line names a purchase.
-7. Entering a later year never changes a year that we've already settled.
+7. Entering a later year never changes a year that we've already settled, and closing a year never
+   changes the provisional claims that we made during it.
 
 ## Other rules
 - A purchase's running total is rounded to the nearest cent, with a half going up, and a line is the
@@ -41,6 +42,9 @@ SPEC.md names no country, and countries answer these differently. Each says what
   use before the purchase, a change of use after the sale, two changes in one year, a sale or a later
   change of something that isn't an asset, and a JSON name that isn't known. Only the first mistake
   is reported, and nothing is settled.
+- Ids and kinds are compared exactly, so "van", "Van" and "van " are three purchases.
+- One set of rules covers all the books' years. Changing it restates the settled ones, as does adding
+  a purchase, a change of use or a sale to one of them.
 - Tax and sales can't be negative. Enter a credit note by lowering the purchase's tax, which restates
   its earlier years.
 - Years run from 0 to 9999, and all the purchases' tax together can be at most 92,233,720,368,547,758.07.

@@ -59,8 +59,15 @@ Countries differ in the details, so check the choices in [NOTES.md](NOTES.md) ag
 no files and keeps no state. [examples/van.stet](examples/van.stet) is a short program that calls it.
 
 ## What's proved
-For every report that `settle` returns (src/guarantees.stet has the exact statements):
-- After every line, the total reclaimed on a purchase is between zero and the tax paid on it.
+**Which books are accepted** (src/validity.stet has the exact statement):
+- `settle` returns a report for all good books, and refuses all others. Good books have their years
+  in order, with a first estimate and only the last one open, and none of the mistaken purchases that
+  NOTES.md lists. Their tax adds up to no more than an amount can hold.
+- It always ends and never panics, so no total overflows.
+
+**Every report** (src/guarantees.stet):
+- A purchase's lines are in date order, and after each one, the total reclaimed is between zero and
+  the tax paid on it.
 - Each true share is the ratio of that year's sales, rounded by the supplied rule. Each purchase is
   claimed on the estimate and, once its year is closed, settled at the true share, to the nearest cent.
 - No line is dated outside its purchase's adjustment period, or after its sale.
@@ -68,12 +75,27 @@ For every report that `settle` returns (src/guarantees.stet has the exact statem
   unless the change passes the threshold, and then it's less than a cent from the formula above.
 - Once its year is closed, a sale has exactly one line for all the period's remaining years, if there
   are any. That's the asset's last line.
-- Each year's return has exactly that year's lines, and its totals are their sums.
+- Every line shows the right purchase, year, reason, old and new shares, and years covered.
+- Rounding never drifts. Each running total is the exact sum of the formula over the purchase's lines
+  so far, to the nearest cent.
+- Each year's return has exactly that year's lines, and its totals are their sums. `return_for` and
+  `history_of` find the one that's asked for, if it's there.
 
-**Only tested:** that good books are accepted and mistaken purchases refused; that entering later
-years leaves settled ones as they were; reading JSON; and all that the command selects and prints.
-Generated books are also compared with a plain model, and a script runs 100,000 purchases.
+**From one run to the next** (src/stability.stet), if both sets of books are accepted:
+- Entering later years, purchases, changes of use and sales leaves every earlier return as it was.
+- Closing a year keeps each of its provisional lines, even if late invoices are added with its sales.
 
-**Checked at run time:** the ranges of numbers as they're read, and that the totals don't overflow.
+Those two take it that you leave the country's rules and the earlier entries as they were. The library
+keeps no state, so it can't tell if you don't.
+
+The proofs stop at the library's edge, from a `Books` to a `Report`. They assume that memory doesn't
+run out, and they say that the program follows NOTES.md, not that NOTES.md suits your country.
+
+**Only tested:** which mistake a refusal names, and its words; reading and writing JSON; and all that
+the command prints, with its options and exit codes. Generated books are also compared with a plain
+model, field by field, and a script checks the JSON for 100,000 purchases and for the longest period.
+
+**Checked at run time:** the ranges of numbers, and that no id or kind is blank, as they're read or as
+a caller builds them.
 
 A million purchases over 30 years took under 3 seconds, and up to 1.4 GB of memory.
