@@ -1,9 +1,5 @@
 // Calls the library directly: a van is bought in 2024, and sold with tax in 2025.
-import /src/books { Books, Rules }
-import /src/calendar { YearFigures }
-import /src/purchases { Purchase, Sale }
-import /src/report
-import /src/shares { Rounding, Sales }
+import reclaim { Books, Purchase, Rounding, Rules, Sale, Sales, YearFigures }
 
 fn van_books() -> Books {
   rules = Rules {
@@ -23,7 +19,7 @@ fn van_books() -> Books {
 }
 
 fn main() {
-  for year in report.settle(van_books()).years {
+  for year in reclaim.settle(van_books()).years {
     Console.print("{year.year}: {year.correction}")
     for line in year.lines {
       Console.print("  {line.purchase} {line.reason.name} {line.amount}")
@@ -32,5 +28,5 @@ fn main() {
 }
 
 test "the van's first year is a repayment, and its second an extra claim" {
-  expect report.settle(van_books()).years.map(year => "{year.correction}") == ["-500.00", "700.00"]
+  expect reclaim.settle(van_books()).years.map(year => "{year.correction}") == ["-500.00", "700.00"]
 }

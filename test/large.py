@@ -5,6 +5,7 @@ import os
 import random
 import subprocess
 import sys
+import tempfile
 from collections import Counter
 from decimal import Decimal
 from fractions import Fraction
@@ -63,9 +64,10 @@ def exact_amount(line, tax, period):
 
 
 def check(books):
-    with open("books.json", "w") as file:
+    with tempfile.NamedTemporaryFile("w", suffix=".json") as file:
         json.dump(books, file)
-    output = subprocess.check_output([os.environ["PROGRAM"], "books.json", "--json"])
+        file.flush()
+        output = subprocess.check_output([os.environ["PROGRAM"], file.name, "--json"])
 
     purchases = {purchase["id"]: purchase for purchase in books["purchases"]}
     reclaimed, exact, sold = Counter(), Counter(), set()

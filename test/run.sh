@@ -1,7 +1,10 @@
 #!/bin/sh
 # Runs the built program, $PROGRAM, on the example.
 set -e
-example="$(dirname "$0")/../examples/wholesaler"
+example="$(cd "$(dirname "$0")/.." && pwd)/examples/wholesaler"
+work="$(mktemp -d)"
+trap 'rm -rf "$work"' EXIT
+cd "$work"
 
 "$PROGRAM" "$example.json" > out
 diff "$example.txt" out

@@ -1,9 +1,7 @@
 // Lays out a report for people to read.
 import printf
+import reclaim { History, Line, Money, Percent, YearReturn }
 import unicode
-import ./amounts { Money, Percent }
-import ./history { History, Line }
-import ./report { YearReturn }
 
 pub fn year_return(year: YearReturn) -> Text {
   "{year.year}: {outcome(year)}\n{basis(year)}\n{line_table(year.lines)}"

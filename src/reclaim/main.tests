@@ -2,8 +2,8 @@
 import tasks
 import server/scenarios { CommandResult, run_command }
 
-const example: [u8] = embed "../examples/wholesaler.json"
-const example_report: [u8] = embed "../examples/wholesaler.txt"
+const example: [u8] = embed "../../examples/wholesaler.json"
+const example_report: [u8] = embed "../../examples/wholesaler.txt"
 
 fn example_text() -> Text { example.utf8() else panic("the example is text") }
 

@@ -2,11 +2,10 @@
 import cli
 import io
 import json
+import reclaim { Books }
 import system
 import time { Year }
-import ./books { Books }
 import ./display
-import ./report
 
 // Corrects the value-added tax that was reclaimed on an estimate, and adjusts it for assets.
 data Options {
@@ -22,7 +21,7 @@ Options is cli.Cli {
 
 fn answer(input: [u8], as_json: Bool, year: Year? = none, purchase: Str? = none) -> Text {
   // A misspelled "sold" or "asset" would change the return, so unknown names are refused.
-  settled = report.settle(json.decode_strict<Books>(input))
+  settled = reclaim.settle(json.decode_strict<Books>(input))
   if year is some(wanted) {
     found = settled.return_for(wanted) else fail NotInBooks.year(wanted)
     return if as_json { json.encode(found) + "\n" } else { display.year_return(found) }
