@@ -5,10 +5,10 @@ share, and then follows buildings and equipment through years of changing use an
 returns each year's repayment or extra claim, traced to purchases. A small command drives it.
 
 ## The command
-    stet build
-    tmp/main examples/wholesaler.json                      # every year's return
-    tmp/main examples/wholesaler.json --purchase forklift  # one purchase's history
-    tmp/main examples/wholesaler.json --year 2026          # one year's return
+    stet build src/reclaim/main.stet -o tmp/reclaim
+    tmp/reclaim examples/wholesaler.json                      # every year's return
+    tmp/reclaim examples/wholesaler.json --purchase forklift  # one purchase's history
+    tmp/reclaim examples/wholesaler.json --year 2026          # one year's return
 
 The last of those prints:
 
@@ -54,9 +54,12 @@ to two decimal places.
 Countries differ in the details, so check the choices in [NOTES.md](NOTES.md) against yours.
 
 ## The library
-`report.settle(books)`, in src/report.stet, takes a `Books` and returns a `Report`, or fails with a
-`Problem`. The report has a return for each year and a history for each purchase. The library reads
-no files and keeps no state. [examples/van.stet](examples/van.stet) is a short program that calls it.
+In your own Stet project, run `stet add THIS_FOLDER acme/reclaim`, with any scope in place of `acme`,
+and write `import acme/reclaim`. [reclaim.stet](reclaim.stet) has all that it offers.
+
+`reclaim.settle(books)` takes a `Books` and returns a `Report`, or fails with a `Problem`. The report
+has a return for each year and a history for each purchase. The library reads no files and keeps no
+state. [examples/van.stet](examples/van.stet) is a short program that calls it.
 
 ## What's proved
 **Which books are accepted** (src/validity.stet has the exact statement):

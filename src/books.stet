@@ -22,24 +22,32 @@ pub data Rules {
 }
 
 // Checks every purchase, and follows it through the years.
-pub fn Books.histories(self, years: [TaxYear]) -> List<History> {
+pub fn follow_purchases(books: Books, years: [TaxYear]) -> List<History> {
   proved require calendar.is_run(years)
 
   spec first_year = years.first()?.year else 0
 
-  claim succeeds == validity.are_good_purchases(@purchases, @rules, first_year, years.size)
-  claim if succeeds { guarantees.all_hold(result, self, years) }
+  claim succeeds
+    == validity.are_good_purchases(books.purchases, books.rules, first_year, years.size)
+  claim if succeeds { guarantees.all_hold(result, books, years) }
 
   var histories = List<History>(), ids = Set<Str>()
-  for at, purchase in @purchases {
+  for at, purchase in books.purchases {
     // No purchase so far is mistaken, and `ids` has just their ids.
-    invariant validity.are_good_purchases(@purchases[..at], @rules, first_year, years.size)
-    invariant every id: Str { ids.has(id) == @purchases[..at].any(each => each.id == id) }
+    invariant validity.are_good_purchases(
+      books.purchases[..at],
+      books.rules,
+      first_year,
+      years.size,
+    )
+    invariant every id: Str {
+      ids.has(id) == books.purchases[..at].any(each => each.id == id)
+    }
 
     if ids.has(purchase.id) { fail Problem.in_purchase(purchase.id, :repeated_id) }
     ids.add(purchase.id)
 
-    history = checked_history(purchase, @rules, years) catch mistake {
+    history = checked_history(purchase, books.rules, years) catch mistake {
       fail Problem.in_purchase(purchase.id, mistake)
     }
 

@@ -16,7 +16,7 @@ fn histories_of(purchases: [Purchase]) -> List<History> {
     true_share: Percent.units(9000 - 1000 * i),
   })
 
-  Books { rules, years: [], purchases }.histories(years)
+  follow_purchases(Books { rules, years: [], purchases }, years)
 }
 
 fn van_changed_in(years: [Year]) -> Purchase {

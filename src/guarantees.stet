@@ -4,7 +4,7 @@ import ./books { Books, Rules }
 import ./calendar { TaxYear }
 import ./history { History, Line }
 import ./purchases { Purchase }
-import ./report { YearReturn }
+import ../reclaim { YearReturn }
 
 // Every purchase has its history, in the same order.
 pub spec fn all_hold(histories: [History], books: Books, years: [TaxYear]) -> Bool {

@@ -2,7 +2,7 @@
 // lines in one year are neighbors, so together they only move its total from one point between zero
 // and its tax to another. Only proofs use this.
 import ./history { History }
-import ./report { YearReturn }
+import ../reclaim { YearReturn }
 
 // In cents.
 pub spec fn total_tax(histories: [History]) -> Int { histories.sum(each => each.tax.units) }

@@ -8,7 +8,7 @@ import ./calendar { TaxYear, YearFigures }
 import ./guarantees
 import ./history { History, Line }
 import ./purchases { Purchase }
-import ./report { Report, settle }
+import ../reclaim { Report, settle }
 import ./shares { Rounding }
 import ./validity
 

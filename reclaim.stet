@@ -1,15 +1,49 @@
-// The library's entry point: `settle` turns a set of books into a return for each year.
+// Corrects the value-added tax that was reclaimed on an estimate, and adjusts it for assets.
+// `settle` turns a set of books into a return for each year.
+pub module
+
 import json { Json }
 import time { Year }
-import ./amounts { Money, Percent }
-import ./books { Books }
-import ./calendar { TaxYear }
-import ./guarantees
-import ./headroom
-import ./history { History, Line }
-import ./problems { Problem }
-import ./purchases { Purchase }
-import ./validity
+import ./src/amounts
+import ./src/books { follow_purchases }
+import ./src/calendar { TaxYear }
+import ./src/guarantees
+import ./src/headroom
+import ./src/history
+import ./src/problems
+import ./src/purchases
+import ./src/shares
+import ./src/spread
+import ./src/validity
+
+// What the accountants supply.
+pub type Books = books.Books
+pub type Rules = books.Rules
+pub type Rounding = shares.Rounding
+pub type Places = shares.Places
+pub type Direction = shares.Direction
+pub type Period = spread.Period
+pub type YearFigures = calendar.YearFigures
+pub type Sales = shares.Sales
+pub type Purchase = purchases.Purchase
+pub type Name = purchases.Name
+pub type Use = shares.Use
+pub type UseChange = purchases.UseChange
+pub type Sale = purchases.Sale
+pub type Treatment = purchases.Treatment
+
+// What a report traces, and why books are refused.
+pub type History = history.History
+pub type Line = history.Line
+pub type Reason = history.Reason
+pub type Problem = problems.Problem
+pub type Mistake = problems.Mistake
+
+// Exact numbers, with two places.
+pub type Money = amounts.Money
+pub type Amount = amounts.Amount
+pub type Points = amounts.Points
+pub type Percent = amounts.Percent
 
 // The same lines twice: by year, and by purchase.
 pub data Report { years: List<YearReturn>, histories: List<History> }
@@ -28,7 +62,7 @@ pub type YearReturn {
 
 pub YearReturn is Json
 
-pub fn settle(books: Books) -> Report {
+pub fn settle(books: Books) -> Report fails Problem {
   claim never panics
   claim terminates
   claim succeeds == validity.are_good(books)
@@ -42,7 +76,7 @@ pub fn settle(books: Books) -> Report {
 
   years = calendar.tax_years(books.years, books.rules.rounding)
   check_total_tax(books.purchases)
-  histories = books.histories(years)
+  histories = follow_purchases(books, years)
   prove headroom.total_tax(histories) == validity.total_tax(books.purchases)
   Report { years: gather(histories, years), histories }
 }
@@ -117,7 +151,7 @@ fn YearReturn.new(tax_year: TaxYear) -> YearReturn {
   YearReturn { year, estimate, true_share, provisional: 0, correction: 0, lines: [] }
 }
 
-pub spec fn YearReturn.tax_year(self) -> TaxYear {
+internal spec fn YearReturn.tax_year(self) -> TaxYear {
   TaxYear { year: @year, estimate: @estimate, true_share: @true_share }
 }
 

@@ -1,8 +1,4 @@
-import ./books { Rules }
-import ./calendar { YearFigures }
-import ./model { ModelLine, Plan }
-import ./purchases { Sale, UseChange }
-import ./shares { Rounding, Sales, Use }
+import ./src/model { ModelLine, Plan }
 
 const rules = Rules {
   rounding: Rounding { places: 0, direction: :up },
