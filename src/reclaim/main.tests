@@ -68,6 +68,12 @@ test "an id can't forge a row, or send a terminal its codes" {
   }
 }
 
+test "one very long id doesn't stretch the other purchases' rows" {
+  input = example_text().replace("audit", "x".repeat(20_000))
+  rows = answer(input, false, year: 2024)
+  expect rows.lines().filter(row => row.contains("stock") and row.size < 200).size == 2
+}
+
 test "a year may end in an extra claim, or in nothing" {
   heading = each(("60", "2024: claim 725.05 more\n"), ("70", "2024: nothing to repay or claim\n"))
   input = example_text().replace(`"estimate": 80`, `"estimate": ` + heading.0)
