@@ -45,6 +45,7 @@ SPEC.md names no country, and countries answer these differently. Each says what
 - Ids and kinds are compared exactly, so "van", "Van" and "van " are three purchases.
 - One set of rules covers all the books' years. Changing it restates the settled ones, as does adding
   a purchase, a change of use or a sale to one of them.
+- In a table, an id of over 100 bytes is cut short in its column, and given in full at the row's end.
 - Tax and sales can't be negative. Enter a credit note by lowering the purchase's tax, which restates
   its earlier years.
 - Years run from 0 to 9999, and all the purchases' tax together can be at most 92,233,720,368,547,758.07.

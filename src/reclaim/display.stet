@@ -26,20 +26,29 @@ fn basis(year: YearReturn) -> Text {
   "{claimed} The true share is {percent(share)}."
 }
 
+// Every row is padded to the widest id, so a longer one is cut short in its column, and given in
+// full at the end of its own row. This counts bytes, since a control character has no width until
+// the table replaces it.
+const max_id_bytes = 100
+
 fn line_table(lines: [Line]) -> Text {
   if lines.is_empty() { return "" }
 
   var rows: List<List<Text>> = [["year", "purchase", "reason", "from", "to", "amount", "total"]]
   for line in lines {
-    rows.push([
+    is_long = line.purchase.size > max_id_bytes
+    var row: List<Text> = [
       "{line.year}",
-      line.purchase,
+      if is_long { "{line.purchase.first_bytes(max_id_bytes)}…" } else { line.purchase },
       reason(line),
       percent(line.old_share),
       percent(line.new_share),
       money(line.amount),
       money(line.total),
-    ])
+    ]
+
+    if is_long { row.push(line.purchase) }
+    rows.push(row)
   }
 
   unicode.format_table(rows, [:left, :left, :left, :right, :right, :right, :right])

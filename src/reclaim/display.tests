@@ -12,6 +12,14 @@ fn return_with(ids: [Text]) -> YearReturn {
   reclaim.settle(Books { rules, years, purchases }).years[0]
 }
 
+test "an id of over 100 bytes is cut in its column, and ends its row in full" {
+  fits = "x".repeat(100)
+  expect year_return(return_with([fits, fits + "y"])).lines()[3..] == [
+    "2024  {fits}   provisional    0%  80%  800.00  800.00",
+    "2024  {fits}…  provisional    0%  80%  800.00  800.00  {fits}y",
+  ]
+}
+
 test "each row has its whole id, and its size is bounded whatever the others are" (
   drawn: List<LongId>,
 ) {
