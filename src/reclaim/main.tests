@@ -74,6 +74,16 @@ test "one very long id doesn't stretch the other purchases' rows" {
   expect rows.lines().filter(row => row.contains("stock") and row.size < 200).size == 2
 }
 
+test "a share is printed with the places that it has" {
+  input = example_text().replace(`"places": 0`, `"places": 2`).replace(": 80,", ": 80.25,")
+  expect answer(input, false, year: 2024).contains("of 80.25%. The true share is 69.5%.")
+}
+
+test "a sale may have just one year left" {
+  input = example_text().replace(`"equipment": 5`, `"equipment": 4`)
+  expect answer(input, false, year: 2026).contains("sale, 1 year left")
+}
+
 test "a year may end in an extra claim, or in nothing" {
   heading = each(("60", "2024: claim 725.05 more\n"), ("70", "2024: nothing to repay or claim\n"))
   input = example_text().replace(`"estimate": 80`, `"estimate": ` + heading.0)
@@ -120,6 +130,9 @@ table Slip       | right: Str                 | wrong: Str                      
   part_of_a_cent | "1250.50"                  | "1.505"                          | `"purchases[1].tax": must have at most 2 digits after the point`
   over_all       | ": 90"                     | ": 101"                          | `"purchases[3].use.measured": must be 0 to 100`
   no_period      | ": 5,"                     | ": 0,"                           | `"rules.periods.*, line 5": must be 1 to 9999`
+  too_fine       | `"places": 0`              | `"places": 3`                    | `"rules.rounding.places": must be 0 to 2`
+  threshold_sign | `"threshold": 10`          | `"threshold": -10`               | `"rules.threshold": must be 0 to 100`
+  negative_sales | "305000"                   | "-305000"                        | `"years[0].sales.exempt": must be at least 0`
   blank_id       | "audit"                    | " "                              | `"purchases[1].id": can't be blank`
   repeated_id    | "audit"                    | "stock"                          | `purchase "stock": another purchase has the same id`
   no_estimate    | `"estimate": 80,`          | ""                               | "year 2024 needs an estimate, since it's the first"
@@ -143,6 +156,26 @@ test "wrong books are refused with the reason, and nothing is printed" with scen
       expect run_command("-", input: input) == refusal(slip.message)
     }
   })
+}
+
+// A default for any of these would give a wrong return that looks right.
+test "a figure that's left out is refused, and never guessed" {
+  (left_out, path) = each(
+    (`"rounding": {"places": 0, "direction": "up"},`, "rules.rounding"),
+    (`"places": 0,`, "rules.rounding.places"),
+    (`, "direction": "up"`, "rules.rounding.direction"),
+    (`"threshold": 10,`, "rules.threshold"),
+    (`"taxable": 695000,`, "years[0].sales.taxable"),
+    (`, "exempt": 305000`, "years[0].sales.exempt"),
+    (`"year": 2024, "tax": 42000,`, "purchases[0].year"),
+    (`"tax": 42000,`, "purchases[0].tax"),
+    (`, "use": "taxable"`, "purchases[0].use"),
+    (`, "treatment": "taxable"`, "purchases[2].sold.treatment"),
+    (`, "use": {"measured": 60}`, "purchases[3].use_changes[0].use"),
+  )
+
+  message = answer(example_text().replace(left_out, ""), false) catch e { "{e}" }
+  expect message == "\"{path}\": is needed"
 }
 
 test "damaged books never crash or hang the program" (position: u16, new_byte: u8?) {
