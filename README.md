@@ -23,7 +23,7 @@ An amount is reclaimed if it's positive and repaid if it's negative, and `total`
 reclaimed on that purchase so far. The forklift's 8 points don't pass the threshold of 10, so its
 line is for nothing. Add `--json` to print JSON, and give `-` to read standard input. The exit code
 is 1 if the books are refused or lack what you asked for, 2 for a wrong option or a file that can't
-be read, and 3 if output was lost.
+be read, and 3 if output was lost. If its reader stops early, as `head` does, SIGPIPE ends it (141).
 
 ## The books
 [examples/wholesaler.json](examples/wholesaler.json) has every field. Amounts and percentages have up
@@ -97,8 +97,9 @@ run out, and they say that the program follows NOTES.md, not that NOTES.md suits
 **Only tested:** which mistake a refusal names, and its words; reading and writing JSON; and all that
 the command prints, with its options and exit codes. Generated books are also compared with a plain
 model, field by field, and a script checks the JSON for 100,000 purchases and for the longest period.
+Another adds the library to a new project, and calls it from there.
 
-**Checked at run time:** the ranges of numbers, and that no id or kind is blank, as they're read or as
-a caller builds them.
+**Checked at run time:** the ranges of numbers, and that no purchase's id or kind is blank, as they're
+read or as a caller builds them.
 
 A million purchases over 30 years took under 3 seconds, and up to 1.4 GB of memory.
