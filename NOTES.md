@@ -1,7 +1,8 @@
 # Notes
 
 ## Open questions
-SPEC.md names no country, and countries answer these differently. Each says what the program does.
+SPEC.md doesn't settle these, and countries answer most of them differently. Each says what the
+program does.
 
 1. **Does the threshold apply to a sale?** Yes. SPEC.md says that an asset is adjusted *only* when
    the change passes it. A sale that doesn't pass it still closes the remaining years, for nothing.
@@ -12,7 +13,19 @@ SPEC.md names no country, and countries answer these differently. Each says what
 4. **When does an adjustment period begin?** With the year of purchase, which counts as a whole year.
 5. **Which are the "country's percentages"?** The threshold and the rounding of the true share. Tax
    rates aren't asked for, since each purchase gives the tax on its invoice.
-6. **What's the true share of a year with no sales at all?** The estimate stands.
+6. **What's the true share of a year with no sales at all?** The estimate stands, and assets are
+   adjusted by it. So an estimate of 100% for an idle year claims more on every mixed-use asset. The
+   alternative is to keep the last true share, or to refuse the year.
+7. **Are ids that look alike the same purchase?** No. Ids and kinds are compared exactly, so "van",
+   "Van" and "van " are three purchases. An invoice entered again with a stray space is claimed twice,
+   and the table shows both rows alike. The alternative is to refuse ids that differ only in case,
+   outer spaces or invisible characters, which would also refuse real ids such as "a1" and "A1".
+8. **What if the country changes its rules?** One set covers all the books' years, so changing the
+   threshold, the rounding or a period restates the settled ones, with no warning. The alternative is
+   to give rules by year. For now, a new period can be given as a new kind of asset.
+9. **Where does a late entry go?** A purchase, a change of use or a sale that's dated in a settled year
+   restates the returns from that year on, with no warning, and no line shows the difference from
+   what was filed. The alternative is to take the filed returns too, and correct them in the open year.
 
 ## Rules that must always hold
 1. We never reclaim more on a purchase than the tax that we paid on it, and never repay more than we
@@ -42,9 +55,6 @@ SPEC.md names no country, and countries answer these differently. Each says what
   use before the purchase, a change of use after the sale, two changes in one year, a sale or a later
   change of something that isn't an asset, and a JSON name that isn't known. Only the first mistake
   is reported, and nothing is settled.
-- Ids and kinds are compared exactly, so "van", "Van" and "van " are three purchases.
-- One set of rules covers all the books' years. Changing it restates the settled ones, as does adding
-  a purchase, a change of use or a sale to one of them.
 - In a table, an id of over 100 bytes is cut short in its column, and given in full at the row's end.
 - Tax and sales can't be negative. Enter a credit note by lowering the purchase's tax, which restates
   its earlier years.
