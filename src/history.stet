@@ -3,9 +3,10 @@ import json { Json }
 import time { Year }
 import ./amounts { Amount, Money, Percent, fraction_of, whole }
 import ./calendar { TaxYear }
+import ./course { Step }
 import ./guarantees
 import ./purchases { Name, Purchase }
-import ./spread { Period, Spread }
+import ./spread { Period }
 
 pub type Reason =
   | provisional  // the claim made during the year of purchase, on the estimate
@@ -54,49 +55,8 @@ pub fn follow(purchase: Purchase, years: [TaxYear], period: Period, threshold: P
   claim guarantees.settles_sale_once(result.lines, purchase, years, period)
 
   var history = History { purchase: purchase.id, tax: purchase.tax, period }
-  estimated = purchase.use.share(years[0].estimate)
-  claimed = fraction_of(purchase.tax, estimated.units, whole)
-  history.add(purchase.year, :provisional, 0, estimated, period, claimed)
-  proof guarantees.same_share_each_year(claimed, purchase.tax, estimated, period)
-  proof guarantees.one_more_total(history, threshold)
-
-  settled = share_in(purchase, years[0]) else return history
-  var asset = Spread.new(purchase.tax, period, settled)
-  history.add(purchase.year, :settlement, estimated, settled, period, asset.reclaimed())
-  proof guarantees.one_more_total(history, threshold)
-
-  years_owned = if purchase.sold is some(sale) { sale.year - purchase.year + 1 } else { years.size }
-  for age in 1..min(period, years_owned) {
-    invariant history.lines.size == age + 1 and history.lines[1].new_share == settled
-    invariant history.reclaimed() == asset.reclaimed() and asset.open_years == period - age
-    invariant asset.tax == purchase.tax and asset.period == period and asset.settled == settled
-    invariant guarantees.adjusts_past_threshold(history.lines, purchase.tax, period, threshold)
-    invariant guarantees.rounds_only_totals(history.lines, purchase.tax, period, threshold)
-    invariant guarantees.traced(history.lines, threshold) == asset.all_shares()
-    invariant age <= guarantees.closed_years(years)
-    invariant every past in 1..age {
-      guarantees.is_yearly_line(history.lines[past + 1], purchase, years[past])
-    }
-
-    share = share_in(purchase, years[age]) else return history
-    asset.close(1, share, threshold)
-    history.add(years[age].year, :yearly_use, settled, share, 1, asset.reclaimed())
-    proof guarantees.one_more_total(history, threshold)
-  }
-
-  remaining = asset.open_years
-  if purchase.sold is some(sale) and remaining > 0 {
-    asset.close(remaining, sale.treatment.share, threshold)
-    history.add(sale.year, :sale, settled, sale.treatment.share, remaining, asset.reclaimed())
-    proof guarantees.one_more_total(history, threshold)
-  }
-
+  for step in course.steps_of(purchase, years, period, threshold) { history.add(step) }
   history
-}
-
-// The share that the purchase's use gave in this year, or none if the year is still open.
-fn share_in(purchase: Purchase, year: TaxYear) -> Percent? {
-  purchase.use_in(year.year).share(try year.true_share)
 }
 
 // All that's reclaimed on the purchase so far.
@@ -106,20 +66,12 @@ pub fn History.reclaimed(self) -> Amount {
   @lines.last()?.total else 0
 }
 
-// Adds the line that brings what's reclaimed to `total`. Only totals are ever rounded, and a line
-// is the gap between two of them, so rounding errors can't pile up past zero or the tax paid.
-fn History.add(
-  edit self,
-  year: Year,
-  reason: Reason,
-  old_share: Percent,
-  new_share: Percent,
-  years: Size,
-  total: Amount,
-) {
-  proved require total <= @tax
-  proved require if @lines.last() is some(last) { last.year <= year and reason is not :provisional }
-
+// Adds the line that brings what's reclaimed to the tax at the mean of the step's shares. Only
+// totals are ever rounded, and a line is the gap between two of them, so rounding errors can't pile
+// up past zero or the tax paid.
+fn History.add(edit self, step: Step) {
+  Step { year, reason, old_share, new_share, years, shares } = step
+  total = fraction_of(@tax, shares, @period * whole)
   amount = total - @reclaimed()
   @lines.push(Line {
     purchase: @purchase,

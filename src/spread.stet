@@ -1,13 +1,11 @@
-// An asset's tax, spread evenly over the years of its adjustment period. Every year starts at the
-// share that was settled for the year of purchase, and is then closed once, at a share of its own.
-import ./amounts { Amount, Percent, fraction_of, whole }
-import ./guarantees { is_fair_adjustment, is_mean_share }
+// The shares of the years of an asset's adjustment period. Every year starts at the share that was
+// settled for the year of purchase, and is then closed once, at a share of its own.
+import ./amounts { Percent, whole }
 
 // A number of years, counting the year of purchase. The calendar has no room for more.
 pub type Period = Int where 1 <= it <= 9999
 
 pub type Spread {
-  pub readonly tax: Amount,
   pub readonly period: Period,
   pub readonly settled: Percent,
   pub readonly open_years: Size,
@@ -15,23 +13,14 @@ pub type Spread {
 } where open_years < period and closed_shares <= (period - open_years) * whole
 
 // The year of purchase is closed from the start.
-pub fn Spread.new(tax: Amount, period: Period, settled: Percent) -> Spread {
-  Spread { tax, period, settled, open_years: period - 1, closed_shares: settled.units }
+pub fn Spread.new(period: Period, settled: Percent) -> Spread {
+  Spread { period, settled, open_years: period - 1, closed_shares: settled.units }
 }
 
 // Closes the next years at the share that their use gave, if it differs from the settled share by
 // more than the threshold. Otherwise they close at the settled share.
 pub fn Spread.close(edit self, years: Size, share: Percent, threshold: Percent) {
   require years <= @open_years
-
-  claim is_fair_adjustment(
-    (@reclaimed() - (old self).reclaimed()).units,
-    @tax,
-    share.units - @settled.units,
-    years,
-    @period,
-    threshold,
-  )
 
   passes = (share - @settled).abs() > threshold
   counted = if passes { share } else { @settled }
@@ -40,13 +29,6 @@ pub fn Spread.close(edit self, years: Size, share: Percent, threshold: Percent) 
     open_years: @open_years - years,
     closed_shares: @closed_shares + years * counted.units,
   }
-}
-
-// The tax at the mean of all the years' shares.
-pub fn Spread.reclaimed(self) -> Amount {
-  claim is_mean_share(result, @tax, @all_shares(), @period)
-
-  fraction_of(@tax, @all_shares(), @period * whole)
 }
 
 // The sum of every year's share, closed or open, in hundredths of a point.
