@@ -55,10 +55,12 @@ pub type YearReturn {
   pub readonly provisional: Money,    // claimed during the year, on its own purchases
   // at its end: an extra claim if positive, a repayment if negative
   pub readonly correction: Money,
+  pub readonly amendments: Money,  // from its notes and late invoices
   pub readonly lines: List<Line>,  // in the order of the purchases
 }
   claim @provisional == @lines.filter(line => line.reason is :provisional).sum(line => line.amount)
-  claim @provisional + @correction == @lines.sum(line => line.amount)
+  claim @amendments == @lines.filter(line => line.reason.is_amendment()).sum(line => line.amount)
+  claim @provisional + @correction + @amendments == @lines.sum(line => line.amount)
 
 pub YearReturn is Json
 
@@ -148,7 +150,7 @@ fn gather(histories: [History], years: [TaxYear]) -> List<YearReturn> {
 
 fn YearReturn.new(tax_year: TaxYear) -> YearReturn {
   TaxYear { year, estimate, true_share } = tax_year
-  YearReturn { year, estimate, true_share, provisional: 0, correction: 0, lines: [] }
+  YearReturn { year, estimate, true_share, provisional: 0, correction: 0, amendments: 0, lines: [] }
 }
 
 internal spec fn YearReturn.tax_year(self) -> TaxYear {
@@ -156,6 +158,11 @@ internal spec fn YearReturn.tax_year(self) -> TaxYear {
 }
 
 fn YearReturn.add(edit self, take line: Line) {
-  if line.reason is :provisional { @provisional += line.amount } else { @correction += line.amount }
+  match line.reason {
+    :provisional => @provisional += line.amount
+    :settlement | :yearly_use | :sale => @correction += line.amount
+    :late_invoice => @amendments += line.amount
+  }
+
   @lines.push(line)
 }

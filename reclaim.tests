@@ -84,18 +84,21 @@ test "the report agrees with a plain model" (plan: Plan) {
     expect each.lines.map(as_modeled) == expected
     expect each.estimate.units == model.estimate_in(each.year, books)
     expect each.true_share?.units == model.true_share_in(each.year, books)
-    expect each.provisional.units
-      == expected.filter(line => line.reason == "provisional").sum(line => line.cents)
-    expect each.correction.units
-      == expected.filter(line => line.reason != "provisional").sum(line => line.cents)
+    expect each.provisional.units == cents_for(expected, ["provisional"])
+    expect each.correction.units == cents_for(expected, ["settlement", "yearly_use", "sale"])
+    expect each.amendments.units == cents_for(expected, ["late_invoice"])
   }
+}
+
+fn cents_for(lines: [ModelLine], reasons: [Str]) -> Int {
+  lines.filter(line => reasons.has(line.reason)).sum(line => line.cents)
 }
 
 // The books as they stood when their first `count` years had been entered.
 fn first_years_of(books: Books, count: Size) -> Books {
   last = books.years[count - 1].year
   var earlier = Books { ..books, years: copy books.years[..count] }
-  earlier.purchases.retain(purchase => purchase.year <= last)
+  earlier.purchases.retain(purchase => purchase.booked_year() <= last)
   forget_events_after(edit earlier, last)
   earlier
 }
@@ -113,7 +116,7 @@ test "entering later years never changes a settled one" (plan: Plan, kept: u8) {
   expect settle(first_years_of(books, count)).years == settle(books).years[..count]
 }
 
-test "closing a year leaves its provisional claims as they were made" (
+test "closing a year leaves its provisional claims and amendments as they were made" (
   plan: Plan,
   kept: u8,
   knows_events: Bool,
@@ -127,7 +130,9 @@ test "closing a year leaves its provisional claims as they were made" (
   while_open = settle(during).years
   in_the_end = settle(books).years
   expect while_open[..at] == in_the_end[..at]
-  expect while_open[at].lines == in_the_end[at].lines.filter(line => line.reason is :provisional)
+  expect while_open[at].lines
+    == in_the_end[at].lines.filter(line => line.reason is :provisional | :late_invoice)
   expect while_open[at].provisional == in_the_end[at].provisional
+  expect while_open[at].amendments == in_the_end[at].amendments
   expect while_open[at].correction == 0
 }

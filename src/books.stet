@@ -72,6 +72,10 @@ fn checked_history(purchase: Purchase, rules: Rules, years: [TaxYear]) -> Histor
     check_event_year(purchase, sale.year, years)
   }
 
+  booked = purchase.booked_year()
+  if booked < purchase.year { fail Mistake.booked_early(booked) }
+  _ = position_of(booked, years)
+
   history.follow(purchase, years[start..], period, rules.threshold)
 }
 

@@ -78,3 +78,14 @@ test "only an asset is sold, or changes use after its first year" {
   purchase = each(van_changed_in([2026]), Purchase { ..van, sold: sale_in(2025) })
   expect histories_of([Purchase { ..purchase, asset: none }]) fails :in_purchase(_, :not_an_asset)
 }
+
+test "an invoice is booked within the books, and not before its purchase" {
+  expect histories_of([Purchase { ..van, booked: 2024 }]) fails :in_purchase(
+    "van",
+    :booked_early(2024),
+  )
+  expect histories_of([Purchase { ..van, booked: 2028 }]) fails :in_purchase(
+    "van",
+    :unknown_year(2028),
+  )
+}

@@ -1,7 +1,7 @@
 // Follows one purchase through the years, and lists all that's reclaimed or repaid on it.
 import json { Json }
 import time { Year }
-import ./amounts { Amount, Money, Percent, fraction_of, whole }
+import ./amounts { Amount, Money, Percent, Points, fraction_of, whole }
 import ./calendar { TaxYear }
 import ./course { Step }
 import ./guarantees
@@ -9,10 +9,14 @@ import ./purchases { Name, Purchase }
 import ./spread { Period }
 
 pub type Reason =
-  | provisional  // the claim made during the year of purchase, on the estimate
-  | settlement   // its correction, once that year's sales are final
-  | yearly_use   // a later year of an asset's adjustment period
-  | sale         // all the years of the period that come after an asset's sale
+  | provisional   // the claim made during the year of purchase, on the estimate
+  | settlement    // its correction, once that year's sales are final
+  | yearly_use    // a later year of an asset's adjustment period
+  | sale          // all the years of the period that come after an asset's sale
+  | late_invoice  // all that would have stood reclaimed, had the invoice been booked on time
+
+// These lines count in a return's amendments, and in neither of its other totals.
+pub fn Reason.is_amendment(self) -> Bool { self is :late_invoice }
 
 // `amount` is tax × (new_share − old_share) × years ÷ period, to within a cent, or 0 if it's an
 // adjustment that doesn't pass the threshold. `total` is their exact sum, to the nearest cent.
@@ -55,8 +59,28 @@ pub fn follow(purchase: Purchase, years: [TaxYear], period: Period, threshold: P
   claim guarantees.settles_sale_once(result.lines, purchase, years, period)
 
   var history = History { purchase: purchase.id, tax: purchase.tax, period }
-  for step in course.steps_of(purchase, years, period, threshold) { history.add(step) }
+  steps = course.steps_of(purchase, years, period, threshold)
+
+  // The steps before the booked year have no lines. A late invoice claims what they came to.
+  booked = purchase.booked_year()
+  start = steps.find_last_where(step => step.year < booked) else 0
+  history.add(
+    if booked > purchase.year {
+      amendment(booked, :late_invoice, steps[start].shares, period)
+    } else {
+      steps[0]
+    }
+  )
+
+  for step in steps[start + 1..] { history.add(step) }
   history
+}
+
+// An amendment changes no share. It's shown as going from nothing to the standing share, which is
+// the mean of `shares`, over the whole period.
+fn amendment(year: Year, reason: Reason, shares: Size, period: Period) -> Step {
+  standing = Points.units(shares).div(period, :half_up)
+  Step { year, reason, old_share: 0, new_share: standing, years: period, shares }
 }
 
 // All that's reclaimed on the purchase so far.

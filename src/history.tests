@@ -111,3 +111,23 @@ test "a sale waits until its year is closed" {
   expect amounts_of(van_sold(2024, :exempt), years_with([none]), period: 5) == "800.00"
   expect amounts_of(van_sold(2025, :exempt), years_with([80, none]), period: 5) == "800.00 0.00"
 }
+
+test "an invoice that's booked in its own year isn't late" {
+  years = years_with([70, 50])
+  expect follow(Purchase { ..van, booked: 2024 }, years, 5, 10) == follow(van, years, 5, 10)
+}
+
+test "a late invoice claims what stood at the end of the year before, and then goes on" {
+  years = years_with([70, 50, 50, 95, 0])
+  expect amounts_of(Purchase { ..van, booked: 2025 }, years, period: 4)
+    == "700.00 -50.00 -50.00 62.50"
+  expect amounts_of(Purchase { ..van, booked: 2027 }, years, period: 4) == "600.00 62.50"
+  expect amounts_of(Purchase { ..van, booked: 2028 }, years, period: 4) == "662.50"
+}
+
+test "a late invoice counts a sale before its booked year, and comes before a sale in it" {
+  years = years_with([80, 60, 0])
+  sold = van_sold(2025, :exempt)
+  expect amounts_of(Purchase { ..sold, booked: 2025 }, years, period: 5) == "800.00 -40.00 -480.00"
+  expect amounts_of(Purchase { ..sold, booked: 2026 }, years, period: 5) == "280.00"
+}

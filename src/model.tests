@@ -21,7 +21,7 @@ pub data ModelLine {
 // A purchase's lines, each found by working out its total before and after it.
 pub fn lines_of(purchase: Purchase, books: Books) -> List<ModelLine> {
   var lines = List<ModelLine>(), reclaimed = 0
-  for stage in stages(purchase, books) {
+  for stage in as_booked(stages(purchase, books), purchase) {
     Stage { year, reason, from, to, years, shares } = stage
     total = mean_share_of(purchase.tax, shares)
     cents = total - reclaimed
@@ -34,6 +34,22 @@ pub fn lines_of(purchase: Purchase, books: Books) -> List<ModelLine> {
 
 // An event in a purchase's life. `shares` has the share of each year of its period afterward.
 data Stage { year: Int, reason: Text, from: Int, to: Int, years: Int, shares: List<Int> }
+
+// A late invoice stands in for all the stages before its booked year.
+fn as_booked(on_time: [Stage], purchase: Purchase) -> List<Stage> {
+  booked = purchase.booked else purchase.year
+  var found = on_time.filter(stage => stage.year >= booked)
+  if on_time.filter(stage => stage.year < booked).last() is some(missed) {
+    found.insert(0, amendment(booked, "late_invoice", missed.shares))
+  }
+
+  found
+}
+
+fn amendment(year: Int, reason: Str, shares: [Int]) -> Stage {
+  standing = (2 * shares.sum() + shares.size) / (2 * shares.size)
+  Stage { year, reason, from: 0, to: standing, years: shares.size, shares }
+}
 
 fn stages(purchase: Purchase, books: Books) -> List<Stage> {
   bought = Int(purchase.year)
@@ -151,6 +167,7 @@ pub data PlannedPurchase {
   period: ShortPeriod?,
   uses: [Use?; 8],
   sold: (Offset, Treatment)?,
+  booking_delay: Offset?,
 }
 
 type Offset = Int where 0 <= it < 8
@@ -175,6 +192,7 @@ pub fn Plan.books(self) -> Books {
 
 fn PlannedPurchase.purchase(self, id: Str) -> Purchase {
   var purchase = Purchase { id, year: 2020 + @bought, tax: Amount.units(@tax_cents), use: @use }
+  purchase.booked = @booking_delay.map(delay => purchase.year + delay % (8 - @bought))
   var last_used = Int(@bought)
   if @period is some(period) {
     purchase.asset = "kind {period}"

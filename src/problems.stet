@@ -16,6 +16,7 @@ pub type Mistake =
   | used_after_sale(Year)
   | two_uses(Year)
   | not_an_asset
+  | booked_early(Year)
 
 pub Problem is Shown {
   fn text(self) -> Text {
@@ -40,6 +41,7 @@ pub Mistake is Shown {
       :used_after_sale(year) => "it changes use in {year}, after it was sold"
       :two_uses(year) => "it has two changes of use in {year}"
       :not_an_asset => "only an asset can be sold, or change use in a later year"
+      :booked_early(year) => "it's booked in {year}, before it was bought"
     }
   }
 }

@@ -13,6 +13,7 @@ pub data Purchase {
   asset: Name? = none,                // its kind, if it's a long-lived asset
   use_changes: List<UseChange> = [],  // in any order
   sold: Sale? = none,
+  booked: Year? = none,  // when its invoice reached the books, if not in the year of purchase
 }
 
 // The use for the whole of this year, and until the next change. A change in the year of purchase
@@ -26,6 +27,8 @@ pub table Treatment | share: Percent {
   taxable           | 100
   exempt            | 0
 }
+
+pub fn Purchase.booked_year(self) -> Year { @booked else @year }
 
 pub fn Purchase.use_in(self, year: Int) -> Use {
   // It's the latest change up to that year, or else what it was bought for.

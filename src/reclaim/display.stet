@@ -4,7 +4,7 @@ import reclaim { History, Line, Money, Percent, YearReturn }
 import unicode
 
 pub fn year_return(year: YearReturn) -> Text {
-  "{year.year}: {outcome(year)}\n{basis(year)}\n{line_table(year.lines)}"
+  "{year.year}: {outcome(year)}\n{basis(year)}\n{amendments(year)}{line_table(year.lines)}"
 }
 
 pub fn purchase_history(history: History) -> Text {
@@ -24,6 +24,12 @@ fn basis(year: YearReturn) -> Text {
     "Claimed {money(year.provisional)} during the year, on an estimate of {percent(year.estimate)}."
   share = year.true_share else return claimed
   "{claimed} The true share is {percent(share)}."
+}
+
+// Lines that cancel out still get their sentence.
+fn amendments(year: YearReturn) -> Text {
+  if not year.lines.any(line => line.reason.is_amendment()) { return "" }
+  "Notes and late invoices: {money(year.amendments)}.\n"
 }
 
 // Every row is padded to the widest id, so a longer one is cut short in its column, and given in
@@ -60,6 +66,7 @@ fn reason(line: Line) -> Text {
     :settlement => "settlement"
     :yearly_use => "yearly use"
     :sale => "sale, {line.years.with_noun("year", "years")} left"
+    :late_invoice => "late invoice"
   }
 }
 

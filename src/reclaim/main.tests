@@ -35,7 +35,7 @@ test "--json prints the returns for another program" with scenarios {
 test "the JSON has each line's whole trace" {
   expect answer(example, true, year: 2025)
     == [
-      `{"year":2025,"estimate":70.00,"true_share":55.00,"provisional":0.00,"correction":-180.00,"lines":[`,
+      `{"year":2025,"estimate":70.00,"true_share":55.00,"provisional":0.00,"correction":-180.00,"amendments":0.00,"lines":[`,
       `{"purchase":"forklift","year":2025,"reason":"yearly_use","old_share":70.00,"new_share":55.00,"years":1,"amount":-180.00,"total":4020.00},`,
       `{"purchase":"warehouse","year":2025,"reason":"yearly_use","old_share":90.00,"new_share":90.00,"years":1,"amount":0.00,"total":180000.00}]}`,
       "\n",
@@ -147,6 +147,7 @@ table Slip       | right: Str                 | wrong: Str                      
   used_late      | `"use_changes"`            | `"sold": {"year": 2025, "treatment": "exempt"}, "use_changes"` | `purchase "warehouse": it changes use in 2026, after it was sold`
   two_uses       | `"use_changes": [`         | `"use_changes": [{"year": 2026, "use": "mixed"}, ` | `purchase "warehouse": it has two changes of use in 2026`
   not_an_asset   | `"asset": "equipment",`    | ""                               | `purchase "forklift": only an asset can be sold, or change use in a later year`
+  booked_early   | `"tax": 900`               | `"tax": 900, "booked": 2026`     | `purchase "software": it's booked in 2026, before it was bought`
 }
 
 test "wrong books are refused with the reason, and nothing is printed" with scenarios {
@@ -185,4 +186,38 @@ test "damaged books never crash or hang the program" (position: u16, new_byte: u
   _ = tasks.isolated(limits: tasks.Limits { cpu: :total(1s), memory: 1 << 28 }, () => {
     _ = answer(input, false) catch _ { "" }
   })
+}
+
+// The example, with one more purchase at its end.
+fn with_purchase(purchase: Str) -> Text { example_text().replace("}\n  ]\n}", "}, {purchase}]}") }
+
+// The years whose returns aren't the example's.
+fn changed_years(input: Str) -> List<Int> {
+  years: List<Year> = [2024, 2025, 2026, 2027]
+  years
+    .filter(year => answer(input, true, year) != answer(example, true, year))
+    .map(year => Int(year))
+}
+
+test "a late invoice after a sale has one line, for all that would have stood" {
+  input = with_purchase(
+    `{"id": "van", "year": 2024, "tax": 3000, "use": "mixed", "asset": "equipment", "booked": 2027, "sold": {"year": 2025, "treatment": "exempt"}}`
+  )
+
+  expect changed_years(input) == [2027]
+  expect answer(input, false, year: 2027) == """
+    2027: still open
+    Claimed 702.00 during the year, on an estimate of 78%.
+    Notes and late invoices: 750.00.
+    year  purchase  reason        from   to  amount   total
+    2027  software  provisional     0%  78%  702.00  702.00
+    2027  van       late invoice    0%  25%  750.00  750.00
+
+    """
+  expect answer(input, true, purchase: "van")
+    == `[{"purchase":"van","year":2027,"reason":"late_invoice","old_share":0.00,"new_share":25.00,"years":5,"amount":750.00,"total":750.00}]`
+      + "\n"
+
+  message = answer(input.replace(`"booked": 2027`, `"booked": 2028`), false) catch e { "{e}" }
+  expect message == `purchase "van": 2028 isn't one of the books' years`
 }
