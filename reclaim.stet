@@ -26,6 +26,7 @@ pub type Period = spread.Period
 pub type YearFigures = calendar.YearFigures
 pub type Sales = shares.Sales
 pub type Purchase = purchases.Purchase
+pub type TaxNote = purchases.TaxNote
 pub type Name = purchases.Name
 pub type Use = shares.Use
 pub type UseChange = purchases.UseChange
@@ -38,6 +39,7 @@ pub type Line = history.Line
 pub type Reason = history.Reason
 pub type Problem = problems.Problem
 pub type Mistake = problems.Mistake
+pub type NoteMistake = problems.NoteMistake
 
 // Exact numbers, with two places.
 pub type Money = amounts.Money
@@ -97,14 +99,19 @@ pub fn Report.history_of(self, purchase_id: Str) -> read History? {
   @histories.first_where(each => each.purchase == purchase_id)
 }
 
-// No year's total can be further from zero than all the tax together, so it's enough that this
-// fits.
+// No year's total can be further from zero than all the tax and debit notes together, so it's
+// enough that this fits.
 fn check_total_tax(purchases: [Purchase]) {
   claim succeeds == (validity.total_tax(purchases) <= Int.max_value())
 
   var total: Money = 0
   for purchase in purchases {
     total = total.checked_add(purchase.tax) else fail Problem.too_much_tax
+    for note in purchase.tax_notes {
+      if note.tax > 0 {
+        total = total.checked_add(note.tax) else fail Problem.too_much_tax
+      }
+    }
   }
 }
 
@@ -161,7 +168,7 @@ fn YearReturn.add(edit self, take line: Line) {
   match line.reason {
     :provisional => @provisional += line.amount
     :settlement | :yearly_use | :sale => @correction += line.amount
-    :late_invoice => @amendments += line.amount
+    :late_invoice | :credit_note | :debit_note => @amendments += line.amount
   }
 
   @lines.push(line)

@@ -57,9 +57,23 @@ test "the most tax that fits can all be repaid, or all be claimed, at one year's
   expect totals_of([pen, rest])[0] == "2024: {totals} pen,pen,rest,rest"
 }
 
+test "debit notes count toward the most tax that fits, and credit notes don't" {
+  most = Money.units(Int.max_value())
+  debit = TaxNote { ref: "DN", year: 2025, tax: most - 1000 }
+  credit = TaxNote { ref: "CN", year: 2026, tax: -most }
+  largest = Purchase { ..rent, use: :taxable, tax_notes: [debit, credit] }
+  expect settle(Books { rules, years, purchases: [largest] }).years.map(each => each.amendments)
+    == [0, most - 1000, -most]
+  expect totals_of([largest, Purchase { ..rent, id: "pen", tax: 0.01 }]) fails :too_much_tax
+
+  again = TaxNote { ref: "DN-2", year: 2026, tax: 0.01 }
+  expect totals_of([Purchase { ..largest, tax_notes: [debit, credit, again] }]) fails :too_much_tax
+}
+
 fn as_modeled(line: Line) -> ModelLine {
   // This names every field, so that a new one can't be left out of the comparison.
-  Line { purchase, year, reason, old_share, new_share, years: covered, amount, total } = line
+  Line { purchase, year, reason, old_share, new_share, years: covered, amount, total, ref, tax } =
+    line
   ModelLine {
     id: purchase,
     year,
@@ -69,6 +83,8 @@ fn as_modeled(line: Line) -> ModelLine {
     years: covered,
     cents: amount.units,
     total: total.units,
+    ref,
+    tax: tax?.units,
   }
 }
 
@@ -86,7 +102,8 @@ test "the report agrees with a plain model" (plan: Plan) {
     expect each.true_share?.units == model.true_share_in(each.year, books)
     expect each.provisional.units == cents_for(expected, ["provisional"])
     expect each.correction.units == cents_for(expected, ["settlement", "yearly_use", "sale"])
-    expect each.amendments.units == cents_for(expected, ["late_invoice"])
+    expect each.amendments.units
+      == cents_for(expected, ["late_invoice", "credit_note", "debit_note"])
   }
 }
 
@@ -99,6 +116,7 @@ fn first_years_of(books: Books, count: Size) -> Books {
   last = books.years[count - 1].year
   var earlier = Books { ..books, years: copy books.years[..count] }
   earlier.purchases.retain(purchase => purchase.booked_year() <= last)
+  for edit purchase in earlier.purchases { purchase.tax_notes.retain(note => note.year <= last) }
   forget_events_after(edit earlier, last)
   earlier
 }
@@ -131,7 +149,7 @@ test "closing a year leaves its provisional claims and amendments as they were m
   in_the_end = settle(books).years
   expect while_open[..at] == in_the_end[..at]
   expect while_open[at].lines
-    == in_the_end[at].lines.filter(line => line.reason is :provisional | :late_invoice)
+    == in_the_end[at].lines.filter(line => line.reason is not (:settlement | :yearly_use | :sale))
   expect while_open[at].provisional == in_the_end[at].provisional
   expect while_open[at].amendments == in_the_end[at].amendments
   expect while_open[at].correction == 0

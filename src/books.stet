@@ -1,12 +1,12 @@
 // All that the accountants supply, and the checks that it has to pass.
 import json { Json }
 import time { Year }
-import ./amounts { Percent }
+import ./amounts { Amount, Percent }
 import ./calendar { TaxYear, YearFigures }
 import ./guarantees
 import ./history { History }
-import ./problems { Mistake, Problem }
-import ./purchases { Purchase }
+import ./problems { Mistake, NoteMistake, Problem }
+import ./purchases { Purchase, TaxNote }
 import ./shares { Rounding }
 import ./spread { Period }
 import ./validity
@@ -75,6 +75,7 @@ fn checked_history(purchase: Purchase, rules: Rules, years: [TaxYear]) -> Histor
   booked = purchase.booked_year()
   if booked < purchase.year { fail Mistake.booked_early(booked) }
   _ = position_of(booked, years)
+  check_notes(purchase, years[years.size - 1].year)
 
   history.follow(purchase, years[start..], period, rules.threshold)
 }
@@ -104,6 +105,31 @@ fn check_use_changes(purchase: Purchase, years: [TaxYear]) {
     if changed.has(year) { fail Mistake.two_uses(year) }
     changed.add(year)
   }
+}
+
+fn check_notes(purchase: Purchase, last_year: Year) {
+  notes = purchase.notes_in_order()
+  var refs = Set<Str>(), tax: Amount = purchase.tax
+  for note in notes {
+    if refs.has(note.ref) { fail Mistake.in_note(note.ref, :repeated_ref) }
+    refs.add(note.ref)
+
+    if mistake_in(note, purchase, tax, last_year) is some(mistake) {
+      fail Mistake.in_note(note.ref, mistake)
+    }
+
+    tax += note.tax
+  }
+}
+
+// `tax` is the purchase's, after the notes before this one.
+fn mistake_in(note: TaxNote, purchase: Purchase, tax: Amount, last_year: Year) -> NoteMistake? {
+  if note.year < purchase.year { return :before_purchase(note.year) }
+  if note.year < purchase.booked_year() { return :before_booking(note.year) }
+  if note.year > last_year { return :unknown_year(note.year) }
+  if note.tax == 0 { return :zero_tax }
+  if note.tax < -tax { return :tax_below_zero }
+  none
 }
 
 // A year past the end of the books is refused too, or a mistyped one would hide a sale for good.

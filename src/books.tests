@@ -1,4 +1,5 @@
 import ./purchases { Sale, UseChange }
+import ./amounts { Money }
 
 const rules = Rules {
   rounding: Rounding { places: 0, direction: :up },
@@ -88,4 +89,44 @@ test "an invoice is booked within the books, and not before its purchase" {
     "van",
     :unknown_year(2028),
   )
+}
+
+fn van_noted(notes: [(Year, Money)]) -> Purchase {
+  tax_notes =
+    List.filled_by(notes.size, i => TaxNote { ref: "N-{i}", year: notes[i].0, tax: notes[i].1 })
+  Purchase { ..van, tax_notes }
+}
+
+test "a mistaken note is refused, by its purchase and its reference" {
+  (purchase, mistake) = each(
+    (van_noted([(2024, 1)]), NoteMistake.before_purchase(2024)),
+    (Purchase { ..van_noted([(2025, 1)]), booked: 2026 }, NoteMistake.before_booking(2025)),
+    (van_noted([(2028, 1)]), NoteMistake.unknown_year(2028)),
+    (van_noted([(2025, 0)]), NoteMistake.zero_tax),
+    (van_noted([(2025, -1000.01)]), NoteMistake.tax_below_zero),
+    (van_noted([(2025, Money.units(Int.min_value()))]), NoteMistake.tax_below_zero),
+  )
+
+  expect histories_of([purchase]) fails :in_purchase("van", :in_note("N-0", found))
+    and found == mistake
+}
+
+test "the tax so far goes by year, and then as listed" {
+  expect histories_of([van_noted([(2026, -1100), (2025, 100)])])[0].tax == 0
+  expect histories_of([van_noted([(2026, 100), (2026, -1100)])])[0].tax == 0
+
+  too_soon = each(
+    van_noted([(2026, 100), (2025, -1100)]),
+    van_noted([(2026, -1), (2026, -1000), (2026, 100)]),
+  )
+  expect histories_of([too_soon]) fails :in_purchase(_, :in_note("N-1", :tax_below_zero))
+}
+
+test "purchases may share a reference, but one can't repeat it" {
+  noted = van_noted([(2025, -1), (2027, 2)])
+  expect histories_of([noted, Purchase { ..noted, id: "car" }]).size == 2
+
+  var repeated = copy noted
+  repeated.tax_notes[1].ref = "N-0"
+  expect histories_of([repeated]) fails :in_purchase("van", :in_note("N-0", :repeated_ref))
 }

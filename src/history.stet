@@ -5,7 +5,7 @@ import ./amounts { Amount, Money, Percent, Points, fraction_of, whole }
 import ./calendar { TaxYear }
 import ./course { Step }
 import ./guarantees
-import ./purchases { Name, Purchase }
+import ./purchases { Name, Purchase, TaxNote }
 import ./spread { Period }
 
 pub type Reason =
@@ -14,12 +14,16 @@ pub type Reason =
   | yearly_use    // a later year of an asset's adjustment period
   | sale          // all the years of the period that come after an asset's sale
   | late_invoice  // all that would have stood reclaimed, had the invoice been booked on time
+  | credit_note   // a note that lowers the tax
+  | debit_note    // a note that raises it
 
 // These lines count in a return's amendments, and in neither of its other totals.
-pub fn Reason.is_amendment(self) -> Bool { self is :late_invoice }
+pub fn Reason.is_amendment(self) -> Bool { self is :late_invoice | :credit_note | :debit_note }
 
-// `amount` is tax × (new_share − old_share) × years ÷ period, to within a cent, or 0 if it's an
-// adjustment that doesn't pass the threshold. `total` is their exact sum, to the nearest cent.
+// `total` is the tax, after the notes so far, at the exact standing share, to the nearest cent, and
+// `amount` is the gap from the total before. So an adjustment is tax × (new_share − old_share) ×
+// years ÷ period, to within a cent, or 0 if it doesn't pass the threshold. A note or a late invoice
+// goes from 0 to the standing share, which is shown to the nearest hundredth.
 pub data Line {
   purchase: Name,
   year: Year,
@@ -29,6 +33,8 @@ pub data Line {
   years: Size,         // how many years of the adjustment period it covers
   amount: Money,       // reclaimed if positive, and repaid if negative
   total: Amount,       // all that's reclaimed on the purchase, after this line
+  ref: Name? = none,   // only on a note's line
+  tax: Money? = none,  // the note's own tax
 }
 
 pub Line is Json
@@ -36,7 +42,7 @@ pub Line is Json
 // A purchase that isn't an asset has a period of one year.
 pub type History {
   pub readonly purchase: Name,
-  pub readonly tax: Amount,
+  pub readonly tax: Amount,  // after all its notes
   pub readonly period: Period,
   pub readonly lines: List<Line> = [],
 }
@@ -72,7 +78,21 @@ pub fn follow(purchase: Purchase, years: [TaxYear], period: Period, threshold: P
     }
   )
 
-  for step in steps[start + 1..] { history.add(step) }
+  notes = purchase.notes_in_order()
+  var reached = start, noted = 0
+  while reached + 1 < steps.size or noted < notes.size {
+    // A year's notes come before its settlement, yearly use or sale.
+    is_note_next = noted < notes.size
+      and (reached + 1 == steps.size or notes[noted].year <= steps[reached + 1].year)
+    if is_note_next {
+      history.add_note(notes[noted], steps[reached].shares)
+      noted += 1
+    } else {
+      reached += 1
+      history.add(steps[reached])
+    }
+  }
+
   history
 }
 
@@ -90,13 +110,20 @@ pub fn History.reclaimed(self) -> Amount {
   @lines.last()?.total else 0
 }
 
+fn History.add_note(edit self, note: TaxNote, shares: Size) {
+  reason: Reason = if note.tax < 0 { :credit_note } else { :debit_note }
+  @add(amendment(note.year, reason, shares, @period), note)
+}
+
 // Adds the line that brings what's reclaimed to the tax at the mean of the step's shares. Only
 // totals are ever rounded, and a line is the gap between two of them, so rounding errors can't pile
 // up past zero or the tax paid.
-fn History.add(edit self, step: Step) {
+fn History.add(edit self, step: Step, note: TaxNote? = none) {
   Step { year, reason, old_share, new_share, years, shares } = step
-  total = fraction_of(@tax, shares, @period * whole)
+  tax: Amount = @tax + (note?.tax else 0)
+  total = fraction_of(tax, shares, @period * whole)
   amount = total - @reclaimed()
+  @tax = tax
   @lines.push(Line {
     purchase: @purchase,
     year,
@@ -106,5 +133,7 @@ fn History.add(edit self, step: Step) {
     years,
     amount,
     total,
+    ref: note?.ref,
+    tax: note?.tax,
   })
 }

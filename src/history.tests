@@ -131,3 +131,23 @@ test "a late invoice counts a sale before its booked year, and comes before a sa
   expect amounts_of(Purchase { ..sold, booked: 2025 }, years, period: 5) == "800.00 -40.00 -480.00"
   expect amounts_of(Purchase { ..sold, booked: 2026 }, years, period: 5) == "280.00"
 }
+
+fn van_noted(year: Year, tax: Money) -> Purchase {
+  Purchase { ..van, tax_notes: [TaxNote { ref: "N", year, tax }] }
+}
+
+test "a note in the year of purchase goes by the provisional share, open or closed" {
+  expect amounts_of(van_noted(2024, -500), years_with([none])) == "800.00 -400.00"
+  expect amounts_of(van_noted(2024, -500), years_with([70])) == "800.00 -400.00 -50.00"
+}
+
+test "a note goes by the standing share, and later adjustments by the changed tax" {
+  expect amounts_of(van_noted(2026, 1000), years_with([80, 40, 40]), period: 4)
+    == "800.00 0.00 -100.00 700.00 -200.00"
+}
+
+test "a note has a line even if it's for nothing, whatever the threshold, and after the period" {
+  expect amounts_of(van_noted(2026, -1), years_with([0, 80, 80])) == "800.00 -800.00 0.00"
+  expect amounts_of(van_noted(2026, -1), years_with([80, 0, 0]), threshold: 100)
+    == "800.00 0.00 -0.80"
+}

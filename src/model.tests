@@ -1,9 +1,9 @@
-// A slow, plain version of the rules, written from SPEC.md and NOTES.md, and a way to generate
-// valid books. It shares the library's input types, but none of its functions.
-import ./amounts { Amount, Percent }
+// A slow, plain version of the rules, written from SPEC.md, TICKET.md and NOTES.md, and a way to
+// generate valid books. It shares the library's input types, but none of its functions.
+import ./amounts { Amount, Money, Percent }
 import ./books { Books, Rules }
 import ./calendar { YearFigures }
-import ./purchases { Purchase, Sale, Treatment, UseChange }
+import ./purchases { Purchase, Sale, TaxNote, Treatment, UseChange }
 import ./shares { Rounding, Sales, Use }
 
 // Shares are in hundredths of a point, and money is in cents.
@@ -16,16 +16,31 @@ pub data ModelLine {
   years: Int,
   cents: Int,
   total: Int,
+  ref: Text?,
+  tax: Int?,
 }
 
 // A purchase's lines, each found by working out its total before and after it.
 pub fn lines_of(purchase: Purchase, books: Books) -> List<ModelLine> {
-  var lines = List<ModelLine>(), reclaimed = 0
-  for stage in as_booked(stages(purchase, books), purchase) {
-    Stage { year, reason, from, to, years, shares } = stage
-    total = mean_share_of(purchase.tax, shares)
+  var lines = List<ModelLine>(), reclaimed = 0, tax = purchase.tax
+  for stage in with_notes(as_booked(stages(purchase, books), purchase), purchase, books) {
+    Stage { year, reason, from, to, years, shares, note } = stage
+    tax += note?.tax else 0
+    total = mean_share_of(tax, shares)
     cents = total - reclaimed
-    lines.push(ModelLine { id: purchase.id, year, reason, from, to, years, cents, total })
+    lines.push(ModelLine {
+      id: purchase.id,
+      year,
+      reason,
+      from,
+      to,
+      years,
+      cents,
+      total,
+      ref: note?.ref,
+      tax: note?.tax.units,
+    })
+
     reclaimed = total
   }
 
@@ -33,7 +48,31 @@ pub fn lines_of(purchase: Purchase, books: Books) -> List<ModelLine> {
 }
 
 // An event in a purchase's life. `shares` has the share of each year of its period afterward.
-data Stage { year: Int, reason: Text, from: Int, to: Int, years: Int, shares: List<Int> }
+data Stage {
+  year: Int,
+  reason: Text,
+  from: Int,
+  to: Int,
+  years: Int,
+  shares: List<Int>,
+  note: TaxNote? = none,
+}
+
+// Each year runs: provisional or late invoice, its notes as listed, and then the rest.
+fn with_notes(booked: [Stage], purchase: Purchase, books: Books) -> List<Stage> {
+  var found = copy booked[..1]
+  for figures in books.years {
+    for note in purchase.tax_notes {
+      if note.year != figures.year { continue }
+      reason = if note.tax > 0 { "debit_note" } else { "credit_note" }
+      found.push(Stage { ..amendment(note.year, reason, found[found.size - 1].shares), note })
+    }
+
+    found.extend(booked[1..].filter(stage => stage.year == figures.year))
+  }
+
+  found
+}
 
 // A late invoice stands in for all the stages before its booked year.
 fn as_booked(on_time: [Stage], purchase: Purchase) -> List<Stage> {
@@ -168,7 +207,11 @@ pub data PlannedPurchase {
   uses: [Use?; 8],
   sold: (Offset, Treatment)?,
   booking_delay: Offset?,
+  notes: [PlannedNote?; 6],
 }
+
+// A credit note takes off at most all the tax so far.
+data PlannedNote { delay: Offset, cents: u32, is_credit: Bool }
 
 type Offset = Int where 0 <= it < 8
 type ShortPeriod = Int where 1 <= it <= 10
@@ -207,5 +250,25 @@ fn PlannedPurchase.purchase(self, id: Str) -> Purchase {
     if @uses[i] is some(use) { purchase.use_changes.push(UseChange { year: 2020 + i, use }) }
   }
 
+  purchase.tax_notes = @tax_notes(purchase.booked else purchase.year)
   purchase
+}
+
+// They're listed as they were drawn, with their years in any order.
+fn PlannedPurchase.tax_notes(self, booked: Int) -> List<TaxNote> {
+  var listed = List<TaxNote?>.filled(@notes.size, none), tax_so_far = Int(@tax_cents)
+  for year in booked..2028 {
+    for i, drawn in @notes {
+      note = drawn else continue
+      if booked + note.delay % (2028 - booked) != year { continue }
+      cents = if note.is_credit { -min(Int(note.cents), tax_so_far) } else { Int(note.cents) }
+      if cents != 0 {
+        listed[i] = TaxNote { ref: "note {i}", year, tax: Money.units(cents) }
+      }
+
+      tax_so_far += cents
+    }
+  }
+
+  listed.filter_map(note => note)
 }

@@ -17,6 +17,15 @@ pub type Mistake =
   | two_uses(Year)
   | not_an_asset
   | booked_early(Year)
+  | in_note(ref: Text, NoteMistake)
+
+pub type NoteMistake =
+  | repeated_ref
+  | zero_tax
+  | unknown_year(Year)
+  | before_purchase(Year)
+  | before_booking(Year)
+  | tax_below_zero
 
 pub Problem is Shown {
   fn text(self) -> Text {
@@ -42,6 +51,20 @@ pub Mistake is Shown {
       :two_uses(year) => "it has two changes of use in {year}"
       :not_an_asset => "only an asset can be sold, or change use in a later year"
       :booked_early(year) => "it's booked in {year}, before it was bought"
+      :in_note(ref, mistake) => "note \"{ref}\": {mistake}"
+    }
+  }
+}
+
+pub NoteMistake is Shown {
+  fn text(self) -> Text {
+    match self {
+      :repeated_ref => "another of its notes has the same reference"
+      :zero_tax => "its tax is zero"
+      :unknown_year(year) => "{year} isn't one of the books' years"
+      :before_purchase(year) => "it's dated {year}, before the purchase"
+      :before_booking(year) => "it's dated {year}, before the invoice was booked"
+      :tax_below_zero => "it takes the tax so far below zero"
     }
   }
 }

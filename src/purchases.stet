@@ -1,6 +1,6 @@
 // What the accountants know about a purchase.
 import time { Year }
-import ./amounts { Amount, Percent }
+import ./amounts { Amount, Money, Percent }
 import ./shares { Use }
 
 pub type Name = Text where not it.is_blank(), "can't be blank"
@@ -14,7 +14,12 @@ pub data Purchase {
   use_changes: List<UseChange> = [],  // in any order
   sold: Sale? = none,
   booked: Year? = none,  // when its invoice reached the books, if not in the year of purchase
+  tax_notes: List<TaxNote> = [],
 }
+
+// A supplier's change to the tax on its invoice, in the year that it reached the books. Negative
+// tax is a credit note, and positive tax a debit note.
+pub data TaxNote { ref: Name, year: Year, tax: Money }
 
 // The use for the whole of this year, and until the next change. A change in the year of purchase
 // says that the real use wasn't the intended one.
@@ -29,6 +34,13 @@ pub table Treatment | share: Percent {
 }
 
 pub fn Purchase.booked_year(self) -> Year { @booked else @year }
+
+// The order in which they apply: by year, and then as listed.
+pub fn Purchase.notes_in_order(self) -> List<TaxNote> {
+  var notes = copy @tax_notes
+  notes.sort_by_int(note => note.year)
+  notes
+}
 
 pub fn Purchase.use_in(self, year: Int) -> Use {
   // It's the latest change up to that year, or else what it was bought for.

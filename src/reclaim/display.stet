@@ -67,6 +67,8 @@ fn reason(line: Line) -> Text {
     :yearly_use => "yearly use"
     :sale => "sale, {line.years.with_noun("year", "years")} left"
     :late_invoice => "late invoice"
+    :credit_note => "credit note"
+    :debit_note => "debit note"
   }
 }
 
