@@ -53,7 +53,14 @@ fn line_table(lines: [Line]) -> Text {
       money(line.total),
     ]
 
-    if is_long { row.push(line.purchase) }
+    // These share the last cell, which is never padded, so neither can widen another row.
+    var ending = List<Text>()
+    if line.ref is some(ref) and line.tax is some(tax) {
+      ending.push("tax {money(tax)}, ref {ref}")
+    }
+
+    if is_long { ending.push(line.purchase) }
+    if not ending.is_empty() { row.push(ending.join("  ")) }
     rows.push(row)
   }
 

@@ -1,4 +1,4 @@
-import reclaim { Books, Purchase, Rounding, Rules, YearFigures }
+import reclaim { Books, Purchase, Rounding, Rules, TaxNote, YearFigures }
 
 // An id that's a run of any one character, so that it may be long, wide, invisible or unsafe.
 data LongId { filler: Char, count: u8, times: Times }
@@ -6,9 +6,12 @@ type Times = Int where 1 <= it <= 8
 
 // An open year with a purchase, and so a line, for each id.
 fn return_with(ids: [Text]) -> YearReturn {
+  return_for(ids.map(id => Purchase { id, year: 2024, tax: 1000, use: :mixed }))
+}
+
+fn return_for(purchases: [Purchase]) -> YearReturn {
   rules = Rules { rounding: Rounding { places: 0, direction: :up }, threshold: 10, periods: Map() }
   years: List<YearFigures> = [YearFigures { year: 2024, estimate: 80 }]
-  purchases = ids.map(id => Purchase { id, year: 2024, tax: 1000, use: :mixed })
   reclaim.settle(Books { rules, years, purchases }).years[0]
 }
 
@@ -35,4 +38,28 @@ test "each row has its whole id, and its size is bounded whatever the others are
     // A control character's one byte is shown as three.
     expect row.size <= 500 + 3 * ids[i].size
   }
+}
+
+fn noted(id: Str, ref: Str) -> Purchase {
+  Purchase {
+    id,
+    year: 2024,
+    tax: 1000,
+    use: :mixed,
+    tax_notes: [TaxNote { ref, year: 2024, tax: -1 }],
+  }
+}
+
+test "a long reference widens no other row, even one that ends with a long id" {
+  id = "x".repeat(101)
+  ref = "r".repeat(20_000)
+  short = year_return(return_for([noted("van", "CN-1"), noted(id, "CN-2")]))
+  expect short.ends_with("799.20  tax -1.00, ref CN-2  {id}\n")
+  expect year_return(return_for([noted("van", ref), noted(id, "CN-2")]))
+    == short.replace("CN-1", ref)
+}
+
+test "a reference can't forge a row, or send a terminal its codes" {
+  expect year_return(return_for([noted("van", "a\nb\u{1b}[2J")]))
+    .ends_with("ref a\u{fffd}b\u{fffd}[2J\n")
 }

@@ -148,6 +148,11 @@ table Slip       | right: Str                 | wrong: Str                      
   two_uses       | `"use_changes": [`         | `"use_changes": [{"year": 2026, "use": "mixed"}, ` | `purchase "warehouse": it has two changes of use in 2026`
   not_an_asset   | `"asset": "equipment",`    | ""                               | `purchase "forklift": only an asset can be sold, or change use in a later year`
   booked_early   | `"tax": 900`               | `"tax": 900, "booked": 2026`     | `purchase "software": it's booked in 2026, before it was bought`
+  blank_ref      | `"tax": 900`               | `"tax": 900, "tax_notes": [{"ref": " ", "year": 2027, "tax": 1}]` | `"purchases[4].tax_notes[0].ref": can't be blank`
+  zero_note      | `"tax": 900`               | `"tax": 900, "tax_notes": [{"ref": "N", "year": 2027, "tax": 0}]` | `purchase "software": note "N": its tax is zero`
+  early_note     | `"tax": 900`               | `"tax": 900, "tax_notes": [{"ref": "N", "year": 2026, "tax": 1}]` | `purchase "software": note "N": it's dated 2026, before the purchase`
+  future_note    | `"tax": 900`               | `"tax": 900, "tax_notes": [{"ref": "N", "year": 2028, "tax": 1}]` | `purchase "software": note "N": 2028 isn't one of the books' years`
+  repeated_ref   | `"tax": 900`               | `"tax": 900, "tax_notes": [{"ref": "N", "year": 2027, "tax": 1}, {"ref": "N", "year": 2027, "tax": 2}]` | `purchase "software": note "N": another of its notes has the same reference`
 }
 
 test "wrong books are refused with the reason, and nothing is printed" with scenarios {
@@ -220,4 +225,133 @@ test "a late invoice after a sale has one line, for all that would have stood" {
 
   message = answer(input.replace(`"booked": 2027`, `"booked": 2028`), false) catch e { "{e}" }
   expect message == `purchase "van": 2028 isn't one of the books' years`
+}
+
+// The example, with these notes on one of its purchases.
+fn with_notes(id: Str, notes: Str) -> Text {
+  example_text().replace("\"{id}\",", "\"{id}\", \"tax_notes\": [{notes}],")
+}
+
+test "a credit note lowers the tax for the rest of its year, and is the same while that's open" {
+  input = with_notes("forklift", `{"ref": "CN-1", "year": 2026, "tax": -1000}`)
+  expect changed_years(input) == [2026]
+  expect answer(input, false, year: 2026) == """
+    2026: repay 5,400.00
+    Claimed 0.00 during the year, on an estimate of 55%. The true share is 78%.
+    Notes and late invoices: -670.00.
+    year  purchase   reason              from    to     amount       total
+    2026  forklift   credit note           0%   67%    -670.00    3,350.00  tax -1,000.00, ref CN-1
+    2026  forklift   yearly use           70%   78%       0.00    3,350.00
+    2026  forklift   sale, 2 years left   70%  100%     600.00    3,950.00
+    2026  warehouse  yearly use           90%   60%  -6,000.00  174,000.00
+
+    """
+  expect answer(input, false, purchase: "forklift")
+    .starts_with("forklift: reclaimed 3,950.00 of 5,000.00\n")
+
+  line = `{"purchase":"forklift","year":2026,"reason":"credit_note","old_share":0.00,"new_share":67.00,"years":5,"amount":-670.00,"total":3350.00,"ref":"CN-1","tax":-1000.00}`
+  expect answer(input, true, year: 2026).contains(`"amendments":-670.00,"lines":[` + line)
+
+  open = input
+    .replace(`, "sales": {"taxable": 780000, "exempt": 220000}`, "")
+    .replace(",\n    " + `{"year": 2027}`, "")
+    .replace(",\n    " + `{"id": "software", "year": 2027, "tax": 900, "use": "mixed"}`, "")
+  expect answer(open, true, year: 2026).ends_with(`"lines":[` + line + "]}\n")
+}
+
+test "a credit note counts after a sale, and in an open year" {
+  input = with_notes("forklift", `{"ref": "CN-2", "year": 2027, "tax": -6000}`)
+  expect changed_years(input) == [2027]
+  expect answer(input, true, year: 2027)
+    .contains(`"provisional":702.00,"correction":0.00,"amendments":-4740.00`)
+  expect rows_of(input, "forklift")[5..]
+    == ["2027 forklift credit note 0% 79% -4,740.00 0.00 tax -6,000.00, ref CN-2"]
+}
+
+// A purchase's rows, without their padding.
+fn rows_of(input: Str, id: Str) -> List<Text> {
+  answer(input, false, purchase: id).lines()[2..].map(row => row.words().list().join(" "))
+}
+
+test "a credit note in the year of purchase comes before the settlement" {
+  input = with_notes("audit", `{"ref": "CN-3", "year": 2024, "tax": -250.50}`)
+  expect changed_years(input) == [2024]
+  expect answer(input, true, year: 2024)
+    .contains(`"provisional":227800.40,"correction":-700.00,"amendments":-200.40`)
+  expect rows_of(input, "audit") == [
+    "2024 audit provisional 0% 80% 1,000.40 1,000.40",
+    "2024 audit credit note 0% 80% -200.40 800.00 tax -250.50, ref CN-3",
+    "2024 audit settlement 80% 70% -100.00 700.00",
+  ]
+}
+
+test "a year's notes apply as they're listed" with scenarios {
+  debit = `{"ref": "DN-1", "year": 2026, "tax": 100}`
+  credit = `{"ref": "CN-4", "year": 2026, "tax": -1350.50}`
+  input = with_notes("audit", "{debit}, {credit}")
+  expect changed_years(input) == [2026]
+  expect answer(input, true, year: 2026).contains(`"correction":-5280.00,"amendments":-875.35`)
+  expect rows_of(input, "audit")[2..] == [
+    "2026 audit debit note 0% 70% 70.00 945.35 tax 100.00, ref DN-1",
+    "2026 audit credit note 0% 70% -945.35 0.00 tax -1,350.50, ref CN-4",
+  ]
+
+  with_tool(() => {
+    expect run_command("-", input: with_notes("audit", "{credit}, {debit}"))
+      == refusal(`purchase "audit": note "CN-4": it takes the tax so far below zero`)
+  })
+}
+
+test "a late invoice comes before its year's notes and yearly use" {
+  input = with_purchase(
+    `{"id": "racking", "year": 2024, "tax": 3000, "use": "mixed", "asset": "equipment", "booked": 2025, "tax_notes": [{"ref": "CN-5", "year": 2025, "tax": -500}]}`
+  )
+
+  expect changed_years(input) == [2025, 2026]
+  expect answer(input, true, year: 2025).contains(`"correction":-255.00,"amendments":1750.00`)
+  expect rows_of(input, "racking") == [
+    "2025 racking late invoice 0% 70% 2,100.00 2,100.00",
+    "2025 racking credit note 0% 70% -350.00 1,750.00 tax -500.00, ref CN-5",
+    "2025 racking yearly use 70% 55% -75.00 1,675.00",
+    "2026 racking yearly use 70% 78% 0.00 1,675.00",
+  ]
+
+  message = answer(input.replace(`"CN-5", "year": 2025`, `"CN-5", "year": 2024`), false) catch e {
+    "{e}"
+  }
+
+  expect message
+    == `purchase "racking": note "CN-5": it's dated 2024, before the invoice was booked`
+}
+
+test "a note goes by the exact standing share, and not the printed one" {
+  input = with_purchase(
+    `{"id": "press", "year": 2024, "tax": 100000, "use": {"measured": 50}, "asset": "plant", "use_changes": [{"year": 2025, "use": "taxable"}], "tax_notes": [{"ref": "CN-6", "year": 2026, "tax": -10000}]}`
+  ).replace(`"building": 10`, `"building": 10, "plant": 3`)
+
+  expect changed_years(input) == [2024, 2025, 2026]
+  expect rows_of(input, "press") == [
+    "2024 press provisional 0% 50% 50,000.00 50,000.00",
+    "2024 press settlement 50% 50% 0.00 50,000.00",
+    "2025 press yearly use 50% 100% 16,666.67 66,666.67",
+    "2026 press credit note 0% 66.67% -6,666.67 60,000.00 tax -10,000.00, ref CN-6",
+    "2026 press yearly use 50% 100% 15,000.00 75,000.00",
+  ]
+}
+
+test "notes that cancel out still get their sentence" {
+  notes = `{"ref": "A", "year": 2025, "tax": 10}, {"ref": "B", "year": 2025, "tax": -10}`
+  expect answer(with_notes("stock", notes), false, year: 2025).lines()[2]
+    == "Notes and late invoices: 0.00."
+}
+
+test "a note's figure that's left out is refused, and never guessed" {
+  (note, name) = each(
+    (`{"year": 2025, "tax": 1}`, "ref"),
+    (`{"ref": "A", "tax": 1}`, "year"),
+    (`{"ref": "A", "year": 2025}`, "tax"),
+  )
+
+  message = answer(with_notes("stock", note), false) catch e { "{e}" }
+  expect message == "\"purchases[0].tax_notes[0].{name}\": is needed"
 }
