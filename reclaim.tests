@@ -154,3 +154,17 @@ test "closing a year leaves its provisional claims and amendments as they were m
   expect while_open[at].amendments == in_the_end[at].amendments
   expect while_open[at].correction == 0
 }
+
+test "a purchase ends as it would have, had the corrected tax been entered on time" (plan: Plan) {
+  books = plan.books()
+  on_time = books.purchases.map(purchase => Purchase {
+    ..purchase,
+    tax: purchase.tax + purchase.tax_notes.sum(note => note.tax),
+    booked: none,
+    tax_notes: [],
+  })
+
+  expect settle(books).histories.map(each => (each.tax, each.reclaimed()))
+    == settle(Books { ..books, purchases: on_time }).histories
+      .map(each => (each.tax, each.reclaimed()))
+}

@@ -70,6 +70,8 @@ pub fn follow(purchase: Purchase, years: [TaxYear], period: Period, threshold: P
   // The steps before the booked year have no lines. A late invoice claims what they came to.
   booked = purchase.booked_year()
   start = steps.find_last_where(step => step.year < booked) else 0
+  notes = purchase.notes_in_order()
+  history.lines.reserve_exact(steps.size - start + notes.size)
   history.add(
     if booked > purchase.year {
       amendment(booked, :late_invoice, steps[start].shares, period)
@@ -78,7 +80,6 @@ pub fn follow(purchase: Purchase, years: [TaxYear], period: Period, threshold: P
     }
   )
 
-  notes = purchase.notes_in_order()
   var reached = start, noted = 0
   while reached + 1 < steps.size or noted < notes.size {
     // A year's notes come before its settlement, yearly use or sale.

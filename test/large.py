@@ -7,11 +7,14 @@ import subprocess
 import sys
 import tempfile
 from collections import Counter
-from decimal import Decimal
-from fractions import Fraction
 
 PERIODS = {"equipment": 5, "building": 20, "monument": 9999}
 RULES = {"rounding": {"places": 0, "direction": "up"}, "threshold": 10, "periods": PERIODS}
+TOTALS = {
+    "provisional": ["provisional"],
+    "correction": ["settlement", "yearly_use", "sale"],
+    "amendments": ["late_invoice", "credit_note", "debit_note"],
+}
 rng = random.Random(1)
 
 
@@ -28,6 +31,17 @@ def years_from(first, last):
     return years
 
 
+def some_notes(purchase, last, count):
+    """Valid notes, listed with their latest year first."""
+    first = purchase.get("booked", purchase["year"])
+    notes, tax = [], purchase["tax"]
+    for number, year in enumerate(sorted(rng.randint(first, last) for _ in range(count))):
+        change = rng.randint(-min(tax, 10**6), 10**6) or 1
+        notes.append({"ref": f"n{number}", "year": year, "tax": change})
+        tax += change
+    return sorted(notes, key=lambda note: -note["year"])
+
+
 def many_purchases(count):
     purchases = []
     for number in range(count):
@@ -38,6 +52,10 @@ def many_purchases(count):
             purchase["asset"] = rng.choice(["equipment", "building"])
             purchase["use_changes"] = [{"year": rng.randint(year, last), "use": some_use()}]
             purchase["sold"] = {"year": last, "treatment": rng.choice(["taxable", "exempt"])}
+        if number % 7 == 0:
+            purchase["booked"] = rng.randint(year, 2029)
+        if number % 3 == 0:
+            purchase["tax_notes"] = some_notes(purchase, 2029, rng.randint(1, 3))
         purchases.append(purchase)
     return {"rules": RULES, "years": years_from(2000, 2029), "purchases": purchases}
 
@@ -55,39 +73,89 @@ def longest_life():
     return {"rules": RULES, "years": years_from(0, 9999), "purchases": [monument]}
 
 
-def exact_amount(line, tax, period):
-    """The formula for a line, from nothing but its own trace, and with no rounding."""
-    change = Fraction(line["new_share"] - line["old_share"])
-    if line["reason"] in ("yearly_use", "sale") and abs(change) <= RULES["threshold"]:
+def most_notes():
+    """The longest period, booked halfway through it, with 200,000 notes."""
+    monument = {"id": "monument", "year": 0, "tax": 10**16, "use": "mixed", "asset": "monument"}
+    monument["booked"] = 5000
+    monument["tax_notes"] = some_notes(monument, 9999, 200_000)
+    return {"rules": RULES, "years": years_from(0, 9999), "purchases": [monument]}
+
+
+def change_of_shares(line):
+    """What a line adds to the sum of the period's shares, from nothing but its own trace."""
+    change = line["new_share"] - line["old_share"]
+    if line["reason"] in ("yearly_use", "sale") and abs(change) <= 100 * RULES["threshold"]:
         return 0
-    return tax * change / 100 * line["years"] / period
+    return change * line["years"]
 
 
-def check(books):
+def is_nearest(rounded, numerator, divisor):
+    return -divisor < 2 * (rounded * divisor - numerator) <= divisor
+
+
+def returns_of(books):
+    """Amounts are read in cents, and shares in hundredths of a point, so that the sums are exact."""
     with tempfile.NamedTemporaryFile("w", suffix=".json") as file:
         json.dump(books, file)
         file.flush()
         output = subprocess.check_output([os.environ["PROGRAM"], file.name, "--json"])
+    return json.loads(output, parse_float=lambda number: int(number.replace(".", "")))
 
+
+def check(books):
+    """Checks the books as if all had been on time, and then as they are."""
+    on_time = [
+        {**each, "tax": corrected_tax(each), "booked": None, "tax_notes": []} for each in books["purchases"]
+    ]
+    last_totals, missed = check_lines({**books, "purchases": on_time}, {}, books)
+    if any("booked" in each or "tax_notes" in each for each in books["purchases"]):
+        assert check_lines(books, missed, books)[0] == last_totals
+
+
+def corrected_tax(purchase):
+    return purchase["tax"] + sum(note["tax"] for note in purchase.get("tax_notes", []))
+
+
+def check_lines(books, missed, real_books):
+    """Returns each purchase's last total, and its shares at the end of the year before it's really booked."""
     purchases = {purchase["id"]: purchase for purchase in books["purchases"]}
-    reclaimed, exact, sold = Counter(), Counter(), set()
-    for year in json.loads(output, parse_float=Decimal):
-        assert year["provisional"] + year["correction"] == sum(l["amount"] for l in year["lines"])
+    booked = {each["id"]: each.get("booked", each["year"]) for each in real_books["purchases"]}
+    tax = {name: 100 * purchase["tax"] for name, purchase in purchases.items()}
+    reclaimed, shares, before_booking, sold, notes = Counter(), Counter(), {}, set(), {}
+    for year in returns_of(books):
+        for total, reasons in TOTALS.items():
+            assert year[total] == sum(l["amount"] for l in year["lines"] if l["reason"] in reasons)
         for line in year["lines"]:
-            name = line["purchase"]
+            name, reason = line["purchase"], line["reason"]
             purchase = purchases[name]
             period = PERIODS.get(purchase.get("asset"), 1)
+            assert year["year"] >= (purchase.get("booked") or purchase["year"]), line
+            if reason in TOTALS["amendments"]:
+                if reason == "late_invoice":
+                    shares[name] = missed[name]
+                else:
+                    tax[name] += line["tax"]
+                    notes.setdefault(name, []).append((line["year"], line["ref"], line["tax"]))
+                assert is_nearest(line["new_share"], shares[name], period), line
+            else:
+                shares[name] += change_of_shares(line)
+                assert 0 <= year["year"] - purchase["year"] < period, line
+                assert name not in sold, line
             reclaimed[name] += line["amount"]
-            exact[name] += exact_amount(line, purchase["tax"], period)
             assert line["total"] == reclaimed[name], line
-            assert -1 < 200 * (Fraction(line["total"]) - exact[name]) <= 1, line
-            assert 0 <= reclaimed[name] <= purchase["tax"], line
-            assert 0 <= year["year"] - purchase["year"] < period, line
-            assert name not in sold, line
-            if line["reason"] == "sale":
+            assert is_nearest(line["total"], tax[name] * shares[name], period * 10_000), line
+            assert 0 <= reclaimed[name] <= tax[name], line
+            if reason == "sale":
                 sold.add(name)
+            if year["year"] < booked[name]:
+                before_booking[name] = shares[name]
     assert reclaimed.keys() == purchases.keys()
+    for name, purchase in purchases.items():
+        listed = [(note["year"], note["ref"], 100 * note["tax"]) for note in purchase.get("tax_notes", [])]
+        assert notes.get(name, []) == sorted(listed, key=lambda note: note[0])
+    return dict(reclaimed), before_booking
 
 
 check(many_purchases(int(sys.argv[1]) if len(sys.argv) > 1 else 100_000))
 check(longest_life())
+check(most_notes())
