@@ -24,6 +24,7 @@ pub data Rules {
 // Checks every purchase, and follows it through the years.
 pub fn follow_purchases(books: Books, years: [TaxYear]) -> List<History> {
   proved require calendar.is_run(years)
+  proved require validity.total_tax(books.purchases) <= Int.max_value()
 
   spec first_year = years.first()?.year else 0
 
@@ -58,7 +59,7 @@ pub fn follow_purchases(books: Books, years: [TaxYear]) -> List<History> {
 }
 
 fn checked_history(purchase: Purchase, rules: Rules, years: [TaxYear]) -> History {
-  proved require calendar.is_run(years)
+  proved require calendar.is_run(years) and validity.most_tax(purchase) <= Int.max_value()
 
   claim succeeds
     == validity.is_good_purchase(purchase, rules, years.first()?.year else 0, years.size)
@@ -108,9 +109,22 @@ fn check_use_changes(purchase: Purchase, years: [TaxYear]) {
 }
 
 fn check_notes(purchase: Purchase, last_year: Year) {
+  proved require purchase.year <= purchase.booked_year()
+  proved require validity.most_tax(purchase) <= Int.max_value()
+
+  claim never panics
+  claim succeeds
+    == validity.are_good_notes(purchases.applied(purchase.tax_notes), purchase, last_year + 1)
+
   notes = purchase.notes_in_order()
+  proof validity.stays_under_most_tax(purchase, notes)
   var refs = Set<Str>(), tax: Amount = purchase.tax
-  for note in notes {
+  for at, note in notes {
+    invariant validity.are_good_notes(notes[..at], purchase, last_year + 1)
+    invariant tax.units == validity.tax_after(purchase, notes[..at])
+    invariant every ref: Str { refs.has(ref) == notes[..at].any(each => each.ref == ref) }
+
+    prove validity.tax_after(purchase, notes[..at + 1]) == tax.units + note.tax.units
     if refs.has(note.ref) { fail Mistake.in_note(note.ref, :repeated_ref) }
     refs.add(note.ref)
 

@@ -1,4 +1,6 @@
 // What the accountants know about a purchase.
+part proofs/purchases
+
 import time { Year }
 import ./amounts { Amount, Money, Percent }
 import ./shares { Use }
@@ -37,9 +39,26 @@ pub fn Purchase.booked_year(self) -> Year { @booked else @year }
 
 // The order in which they apply: by year, and then as listed.
 pub fn Purchase.notes_in_order(self) -> List<TaxNote> {
+  claim result == applied(@tax_notes) and is_permutation(result, @tax_notes)
+  claim result.sorted((a, b) => a.year < b.year)
+
   var notes = copy @tax_notes
   notes.sort_by_int(note => note.year)
+  proof sorting_applies(notes, @tax_notes)
   notes
+}
+
+pub spec fn applied(notes: [TaxNote]) -> [TaxNote] { applied_until(notes, 9999) }
+
+// Each year's notes in turn, up to the year `last`.
+pub spec fn applied_until(notes: [TaxNote], last: Int) -> [TaxNote] {
+  decreases last + 1
+
+  if last < 0 { [] } else { applied_until(notes, last - 1) + of_year(notes, last) }
+}
+
+pub spec fn of_year(notes: [TaxNote], year: Int) -> [TaxNote] {
+  notes.filter(note => note.year == year)
 }
 
 pub fn Purchase.use_in(self, year: Int) -> Use {
