@@ -61,7 +61,10 @@ pub type YearReturn {
   pub readonly lines: List<Line>,  // in the order of the purchases
 }
   claim @provisional == @lines.filter(line => line.reason is :provisional).sum(line => line.amount)
-  claim @amendments == @lines.filter(line => line.reason.is_amendment()).sum(line => line.amount)
+  claim @amendments
+    == @lines
+      .filter(line => line.reason is :late_invoice | :credit_note | :debit_note)
+      .sum(line => line.amount)
   claim @provisional + @correction + @amendments == @lines.sum(line => line.amount)
 
 pub YearReturn is Json
@@ -81,7 +84,11 @@ pub fn settle(books: Books) -> Report fails Problem {
   years = calendar.tax_years(books.years, books.rules.rounding)
   check_total_tax(books.purchases)
   histories = follow_purchases(books, years)
-  prove headroom.total_tax(histories) == validity.total_tax(books.purchases)
+  prove every i in 0..histories.size {
+    headroom.peak(histories[i]) <= validity.most_tax(books.purchases[i])
+  }
+
+  prove headroom.all_peaks(histories) <= validity.total_tax(books.purchases)
   Report { years: gather(histories, years), histories }
 }
 
@@ -117,7 +124,7 @@ fn check_total_tax(purchases: [Purchase]) {
 
 fn gather(histories: [History], years: [TaxYear]) -> List<YearReturn> {
   proved require calendar.is_run(years)
-  proved require headroom.total_tax(histories) <= Int.max_value()
+  proved require headroom.all_peaks(histories) <= Int.max_value()
   proved require every history in histories {
     every line in history.lines {
       years.size > 0 and 0 <= line.year - years[0].year < years.size
@@ -132,11 +139,11 @@ fn gather(histories: [History], years: [TaxYear]) -> List<YearReturn> {
   for at, history in histories {
     invariant guarantees.traces_every_line(gathered, histories[..at])
     invariant every each in gathered {
-      headroom.is_within(each, headroom.total_tax(histories[..at]))
+      headroom.is_within(each, headroom.all_peaks(histories[..at]))
     }
 
-    spec limit = headroom.total_tax(histories[..at])
-    prove 0 <= limit and limit + history.tax.units <= headroom.total_tax(histories)
+    spec limit = headroom.all_peaks(histories[..at])
+    prove 0 <= limit and limit + headroom.peak(history) <= headroom.all_peaks(histories)
     spec done = histories[..at].flat_map(each => each.lines)
     for done_lines, line in history.lines {
       invariant gathered.map(each => each.tax_year()) == years
@@ -147,7 +154,13 @@ fn gather(histories: [History], years: [TaxYear]) -> List<YearReturn> {
 
       spec before = gathered
       spec sorted = done + history.lines[..done_lines]
+      prove line.amount.units
+        == line.total.units
+          - if done_lines == 0 { 0 } else { history.lines[done_lines - 1].total.units }
       gathered[line.year - years[0].year].add(line)
+
+      // Without this step, the search for the invariant is long.
+      prove headroom.is_partway(gathered[line.year - years[0].year], limit, history, done_lines + 1)
       proof guarantees.one_more_line(before, gathered, sorted, line)
     }
   }

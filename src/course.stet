@@ -3,6 +3,7 @@
 import time { Year }
 import ./amounts { Percent }
 import ./calendar { TaxYear }
+import ./guarantees
 import ./history { Reason }
 import ./purchases { Purchase }
 import ./spread { Period, Spread }
@@ -17,13 +18,30 @@ pub data Step {
   shares: Size,  // the sum of the period's shares afterward, in hundredths of a point
 }
 
-// `years` runs from the year of purchase to the end of the books.
+// `years` runs from the year of purchase to the end of the books, which include any sale.
+pub spec fn can_follow(purchase: Purchase, years: [TaxYear]) -> Bool {
+  years.size >= 1
+    and years[0].year == purchase.year
+    and calendar.is_run(years)
+    and if purchase.sold is some(sale) { 0 <= sale.year - purchase.year < years.size }
+}
+
 pub fn steps_of(
   purchase: Purchase,
   years: [TaxYear],
   period: Period,
   threshold: Percent,
 ) -> List<Step> {
+  proved require can_follow(purchase, years)
+
+  claim never panics
+  claim guarantees.settles_at_true_share(result, purchase, years[0])
+  claim guarantees.traces_first_year(result, purchase, years[0], period)
+  claim guarantees.stays_within_period(result, purchase, period)
+  claim guarantees.adjusts_past_threshold(result, period, threshold)
+  claim guarantees.revisits_each_year(result, purchase, years, period)
+  claim guarantees.settles_sale_once(result, purchase, years, period)
+
   estimated = purchase.use.share(years[0].estimate)
   var steps = List<Step>()
   steps.push(step(purchase.year, :provisional, 0, estimated, period, period * estimated.units))
@@ -34,6 +52,15 @@ pub fn steps_of(
 
   years_owned = if purchase.sold is some(sale) { sale.year - purchase.year + 1 } else { years.size }
   for age in 1..min(period, years_owned) {
+    invariant steps.size == age + 1 and steps[1].new_share == settled
+    invariant steps[age].shares == asset.all_shares() and asset.open_years == period - age
+    invariant asset.period == period and asset.settled == settled
+    invariant guarantees.adjusts_past_threshold(steps, period, threshold)
+    invariant age <= guarantees.closed_years(years)
+    invariant every past in 1..age {
+      guarantees.is_yearly_step(steps[past + 1], purchase, years[past])
+    }
+
     share = share_in(purchase, years[age]) else return steps
     asset.close(1, share, threshold)
     steps.push(step(years[age].year, :yearly_use, settled, share, 1, asset.all_shares()))

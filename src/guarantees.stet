@@ -2,9 +2,11 @@
 import ./amounts { Amount, Percent, is_nearest_cent }
 import ./books { Books, Rules }
 import ./calendar { TaxYear }
-import ./history { History, Line }
-import ./purchases { Purchase }
+import ./course { Step }
+import ./history { History, Line, Reason }
+import ./purchases { Purchase, TaxNote }
 import ../reclaim { YearReturn }
+import ./validity { booked_in }
 
 // Every purchase has its history, in the same order.
 pub spec fn all_hold(histories: [History], books: Books, years: [TaxYear]) -> Bool {
@@ -13,98 +15,97 @@ pub spec fn all_hold(histories: [History], books: Books, years: [TaxYear]) -> Bo
   }
 }
 
-// The history keeps rules 2 to 5, with the period and the threshold that were supplied. Rule 1 is
-// a claim of every History.
+// The history keeps the rules, with the period and the threshold that were supplied.
 pub spec fn hold_for(history: History, purchase: Purchase, rules: Rules, years: [TaxYear]) -> Bool {
   first = years.first() else return false
   start = purchase.year - first.year
   if not (0 <= start < years.size) { return false }
-  lines = history.lines
-  period = history.period
   is_its_period = if purchase.asset is some(kind) {
-    rules.periods.get(kind) == period
+    rules.periods.get(kind) == history.period
   } else {
-    period == 1
+    history.period == 1
   }
 
-  history.purchase == purchase.id
-    and history.tax == purchase.tax
-    and is_its_period
-    and settles_at_true_share(lines, purchase, years[start])
-    and traces_first_year(lines, purchase, years[start], period)
-    and stays_within_period(lines, purchase, period)
-    and adjusts_past_threshold(lines, purchase.tax, period, rules.threshold)
-    and rounds_only_totals(lines, purchase.tax, period, rules.threshold)
-    and revisits_each_year(lines, purchase, years[start..], period)
-    and settles_sale_once(lines, purchase, years[start..], period)
+  is_its_period and is_history_of(history, purchase, years[start..], rules.threshold)
 }
 
-// Rule 1. After every line, the amounts so far add up to between zero and the tax paid.
-pub spec fn stays_within_tax(lines: [Line], tax: Amount) -> Bool {
-  every i in 0..lines.size {
-    lines[..i + 1].sum(line => line.amount) == lines[i].total and 0 <= lines[i].total <= tax
-  }
-}
-
-// The lines are in date order, so those totals are the ones that the returns pass through. Only
-// the first line is a provisional claim.
-pub spec fn is_in_order(lines: [Line]) -> Bool {
-  every i in 1..lines.size {
-    lines[i - 1].year <= lines[i].year and lines[i].reason is not :provisional
-  }
-}
-
-// Rule 2. The first line claims on the estimate. If the year is closed, the second one brings the
-// total to the true share, and if it's open there's no other.
-pub spec fn settles_at_true_share(lines: [Line], purchase: Purchase, year: TaxYear) -> Bool {
-  if lines.size == 0 { return false }
-  estimated = purchase.use.share(year.estimate)
-  is_claimed = lines[0].reason is :provisional
-    and lines[0].year == purchase.year
-    and is_nearest_cent(lines[0].total, purchase.tax.units * estimated.units, 10_000)
-
-  true_share = year.true_share else return is_claimed and lines.size == 1
-  settled = purchase.use_in(purchase.year).share(true_share)
-  is_claimed
-    and lines.size >= 2
-    and lines[1].reason is :settlement
-    and lines[1].year == purchase.year
-    and lines[1].new_share == settled
-    and is_nearest_cent(lines[1].total, purchase.tax.units * settled.units, 10_000)
-}
-
-// Rule 6. The claim is shown as going from nothing to the estimated share, and the settlement as
-// going on from there. Both cover the whole period.
-pub spec fn traces_first_year(
-  lines: [Line],
+// The purchase's course keeps rules 2 to 5, and its lines show that course and its notes. `years`
+// runs from the year of purchase.
+pub spec fn is_history_of(
+  history: History,
   purchase: Purchase,
-  year: TaxYear,
-  period: Int,
-) -> Bool {
-  estimated = purchase.use.share(year.estimate)
-  claimed = lines.first() else return false
-  is_traced = claimed.old_share == 0 and claimed.new_share == estimated and claimed.years == period
-  settlement = lines.get(1) else return is_traced
-  is_traced and settlement.old_share == estimated and settlement.years == period
-}
-
-// Rule 3. No line is dated outside the adjustment period.
-pub spec fn stays_within_period(lines: [Line], purchase: Purchase, period: Int) -> Bool {
-  every line in lines { purchase.year <= line.year < purchase.year + period }
-}
-
-// Rule 4. Each line after the settlement is a fair adjustment, measured from the settled share.
-pub spec fn adjusts_past_threshold(
-  lines: [Line],
-  tax: Amount,
-  period: Int,
+  years: [TaxYear],
   threshold: Percent,
 ) -> Bool {
-  every i in 2..lines.size {
-    line = lines[i]
-    change = line.new_share.units - line.old_share.units
-    line.old_share == lines[1].new_share
-      and is_fair_adjustment(line.amount.units, tax, change, line.years, period, threshold)
+  if not course.can_follow(purchase, years) { return false }
+  lines = history.lines
+  period = history.period
+  if not (course.steps_of(purchase, years, period, threshold) returns _) { return false }
+  steps = course.steps_of(purchase, years, period, threshold)
+  is_course(steps, purchase, years, period, threshold)
+    and shows_everything(lines, entries_for(purchase, steps, period))
+    and history.purchase == purchase.id
+    and history.tax.units == validity.tax_after(purchase, purchase.tax_notes)
+    and history.tax.units == purchase.tax.units + noted_tax(lines)
+    and every i in 0..lines.size {
+      is_timely(lines[i], purchase, period)
+        and lines[i].year < purchase.year + years.size
+        and lines[i].total.units <= validity.most_tax(purchase)
+        and is_fair(lines[i], purchase.tax.units + noted_tax(lines[..i + 1]), period, threshold)
+    }
+}
+
+// Rule 1. After every line, the amounts so far add up to between zero and the tax after the notes
+// so far. `invoiced` is in cents.
+pub spec fn stays_within_tax(lines: [Line], invoiced: Int) -> Bool {
+  every i in 0..lines.size {
+    lines[..i + 1].sum(line => line.amount) == lines[i].total
+      and 0 <= lines[i].total.units <= invoiced + noted_tax(lines[..i + 1])
+  }
+}
+
+// What the notes on these lines add to the tax, in cents.
+pub spec fn noted_tax(lines: [Line]) -> Int { lines.sum(line => line.tax?.units else 0) }
+
+// The lines are in date order, so those totals are the ones that the returns pass through. Only
+// the first line is a provisional claim or a late invoice.
+pub spec fn is_in_order(lines: [Line]) -> Bool {
+  every i in 1..lines.size {
+    place(lines[i - 1].year, lines[i - 1].reason) <= place(lines[i].year, lines[i].reason)
+      and lines[i].reason is not (:provisional | :late_invoice)
+  }
+}
+
+// A number that's lower for a line that comes earlier.
+pub spec fn place(year: Int, reason: Reason) -> Int {
+  4 * year + match reason {
+    :provisional | :late_invoice => 0
+    :credit_note | :debit_note => 1
+    :settlement | :yearly_use => 2
+    :sale => 3
+  }
+}
+
+pub spec fn is_note(reason: Reason) -> Bool { reason is :credit_note | :debit_note }
+
+// Rules 3 and 5. No line is dated before the booked year. Only a note or a late invoice is dated
+// after the adjustment period, or after a sale.
+pub spec fn is_timely(line: Line, purchase: Purchase, period: Int) -> Bool {
+  is_held = line.year < purchase.year + period
+    and if purchase.sold is some(sale) { line.year <= sale.year }
+  booked_in(purchase) <= line.year
+    and (is_held or is_note(line.reason) or line.reason is :late_invoice)
+}
+
+// Rules 2 and 4, in money. `tax` is in cents, after the notes so far.
+pub spec fn is_fair(line: Line, tax: Int, period: Int, threshold: Percent) -> Bool {
+  opaque
+  change = line.new_share.units - line.old_share.units
+  match line.reason {
+    :provisional | :settlement => is_nearest_cent(line.total, tax * line.new_share.units, 10_000)
+    :yearly_use | :sale =>
+      is_fair_adjustment(line.amount.units, tax, change, line.years, period, threshold)
+    :late_invoice | :credit_note | :debit_note => true
   }
 }
 
@@ -112,7 +113,7 @@ pub spec fn adjusts_past_threshold(
 // these years' part of the change.
 pub spec fn is_fair_adjustment(
   cents: Int,
-  tax: Amount,
+  tax: Int,
   change: Int,
   years: Int,
   period: Int,
@@ -120,47 +121,183 @@ pub spec fn is_fair_adjustment(
 ) -> Bool {
   if -threshold.units <= change <= threshold.units { return cents == 0 }
   divisor = period * 10_000
-  -divisor < cents * divisor - tax.units * change * years < divisor
+  -divisor < cents * divisor - tax * change * years < divisor
 }
 
-// Rounding never drifts. After every line, the total is the exact sum of what the lines so far
-// trace, rounded once to the nearest cent.
-pub spec fn rounds_only_totals(
-  lines: [Line],
-  tax: Amount,
+// All that a purchase's lines have to show.
+pub spec data Entries {
+  invoiced: Int,  // in cents
+  period: Int,
+  late_in: Int?,     // a late invoice's booked year
+  steps: [Step],     // for a late invoice, from the last step before that year
+  notes: [TaxNote],  // in the order in which they apply
+}
+
+pub spec fn entries_for(purchase: Purchase, steps: [Step], period: Int) -> Entries {
+  booked = booked_in(purchase)
+  Entries {
+    invoiced: purchase.tax.units,
+    period,
+    late_in: if booked > purchase.year { booked } else { none },
+    steps: steps[(steps.find_last_where(step => step.year < booked) else 0)..],
+    notes: purchases.applied(purchase.tax_notes),
+  }
+}
+
+// Each step and each note has one line, and there are no others.
+pub spec fn shows_everything(lines: [Line], entries: Entries) -> Bool {
+  lines.size == entries.steps.size + entries.notes.size
+    and note_count(lines) == entries.notes.size
+    and are_right(lines, entries)
+}
+
+pub spec fn note_count(lines: [Line]) -> Int { lines.count(line => is_note(line.reason)) }
+
+pub spec fn are_right(lines: [Line], entries: Entries) -> Bool {
+  opaque
+  every i in 0..lines.size {
+    noted = note_count(lines[..i + 1])
+    is_right(lines[i], i - noted, noted, entries)
+  }
+}
+
+// With this line, the step at `reached` stands, and the first `noted` notes have been applied.
+// Rounding never drifts, since its total is worked out from just those. A year's notes come before
+// its other steps, and after the first line.
+pub spec fn is_right(line: Line, reached: Int, noted: Int, entries: Entries) -> Bool {
+  Entries { period, steps, notes, .. } = entries
+  if not (0 <= reached < steps.size and 0 <= noted <= notes.size) { return false }
+  step = steps[reached]
+  if not is_mean_share(line.total, tax_so_far(entries, noted), step.shares, period) { return false }
+
+  if is_note(line.reason) {
+    return noted >= 1
+      and shows_note(line, notes[noted - 1])
+      and shows_standing_share(line, step.shares, period)
+      and (reached + 1 == steps.size or line.year <= steps[reached + 1].year)
+  }
+
+  if line.ref is not none or line.tax is not none { return false }
+  if reached == 0 and entries.late_in is some(booked) {
+    return line.reason is :late_invoice
+      and line.year == booked
+      and shows_standing_share(line, step.shares, period)
+  }
+
+  shows_step(line, step) and (reached == 0 or noted == notes.size or line.year < notes[noted].year)
+}
+
+pub spec fn tax_so_far(entries: Entries, noted: Int) -> Int {
+  entries.invoiced + entries.notes.first_items(noted).sum(note => note.tax.units)
+}
+
+// `total` is the tax at the mean of a period's shares, which add up to `shares`.
+pub spec fn is_mean_share(total: Amount, tax: Int, shares: Int, period: Int) -> Bool {
+  opaque
+  is_nearest_cent(total, tax * shares, period * 10_000)
+}
+
+pub spec fn shows_note(line: Line, note: TaxNote) -> Bool {
+  line.year == note.year
+    and line.ref == note.ref
+    and line.tax == note.tax
+    and (line.reason is :credit_note) == (note.tax < 0)
+}
+
+// From nothing to the mean of the shares, to the nearest hundredth, over the whole period.
+pub spec fn shows_standing_share(line: Line, shares: Int, period: Int) -> Bool {
+  line.old_share == 0 and line.years == period and is_rounded_mean(line.new_share, shares, period)
+}
+
+pub spec fn is_rounded_mean(share: Percent, shares: Int, period: Int) -> Bool {
+  opaque
+  -period < 2 * (share.units * period - shares) <= period
+}
+
+pub spec fn shows_step(line: Line, step: Step) -> Bool {
+  line.year == step.year
+    and line.reason == step.reason
+    and line.old_share == step.old_share
+    and line.new_share == step.new_share
+    and line.years == step.years
+}
+
+// These are the steps of the purchase, as if it had been booked on time.
+pub spec fn is_course(
+  steps: [Step],
+  purchase: Purchase,
+  years: [TaxYear],
   period: Int,
   threshold: Percent,
 ) -> Bool {
   opaque
-  every i in 0..lines.size {
-    is_mean_share(lines[i].total, tax, traced(lines[..i + 1], threshold), period)
+  years.size >= 1
+    and settles_at_true_share(steps, purchase, years[0])
+    and traces_first_year(steps, purchase, years[0], period)
+    and stays_within_period(steps, purchase, period)
+    and adjusts_past_threshold(steps, period, threshold)
+    and revisits_each_year(steps, purchase, years, period)
+    and settles_sale_once(steps, purchase, years, period)
+}
+
+// Rule 2. The first step claims on the estimate. If the year is closed, the second one goes to the
+// true share, and if it's open there's no other.
+pub spec fn settles_at_true_share(steps: [Step], purchase: Purchase, year: TaxYear) -> Bool {
+  if steps.size == 0 { return false }
+  is_claimed = steps[0].reason is :provisional and steps[0].year == purchase.year
+  true_share = year.true_share else return is_claimed and steps.size == 1
+  is_claimed
+    and steps.size >= 2
+    and steps[1].reason is :settlement
+    and steps[1].year == purchase.year
+    and steps[1].new_share == purchase.use_in(purchase.year).share(true_share)
+}
+
+// Rule 6. The claim is shown as going from nothing to the estimated share, and the settlement as
+// going on from there. Both cover the whole period.
+pub spec fn traces_first_year(
+  steps: [Step],
+  purchase: Purchase,
+  year: TaxYear,
+  period: Int,
+) -> Bool {
+  estimated = purchase.use.share(year.estimate)
+  claimed = steps.first() else return false
+  is_traced = claimed.old_share == 0 and claimed.new_share == estimated and claimed.years == period
+  settlement = steps.get(1) else return is_traced
+  is_traced and settlement.old_share == estimated and settlement.years == period
+}
+
+// Rule 3. No step is dated outside the adjustment period.
+pub spec fn stays_within_period(steps: [Step], purchase: Purchase, period: Int) -> Bool {
+  every step in steps { purchase.year <= step.year < purchase.year + period }
+}
+
+// Rule 4. The first two steps put every year at one share. Each later one is measured from the
+// settled share, and moves its own years' shares if it passes the threshold.
+pub spec fn adjusts_past_threshold(steps: [Step], period: Int, threshold: Percent) -> Bool {
+  every i in 0..steps.size {
+    step = steps[i]
+    step.shares <= period * 10_000
+      and if i < 2 {
+        step.shares == period * step.new_share.units
+      } else {
+        step.old_share == steps[1].new_share
+          and step.shares == steps[i - 1].shares + counted_change(step, threshold)
+      }
   }
 }
 
-// `total` is the tax at the mean of a period's shares, which add up to `shares`.
-pub spec fn is_mean_share(total: Amount, tax: Amount, shares: Int, period: Int) -> Bool {
-  opaque
-  is_nearest_cent(total, tax.units * shares, period * 10_000)
+// (new share − old share) × years, in hundredths of a point, if it passes the threshold.
+pub spec fn counted_change(step: Step, threshold: Percent) -> Int {
+  change = step.new_share.units - step.old_share.units
+  if -threshold.units <= change <= threshold.units { 0 } else { change * step.years }
 }
 
-// The sum of (new share − old share) × years, in hundredths of a point, leaving out the adjustments
-// that don't pass the threshold.
-pub spec fn traced(lines: [Line], threshold: Percent) -> Int {
-  opaque
-  lines.sum(line => counted_change(line, threshold))
-}
-
-pub spec fn counted_change(line: Line, threshold: Percent) -> Int {
-  change = line.new_share.units - line.old_share.units
-  is_adjustment = line.reason is :yearly_use | :sale
-  if is_adjustment and -threshold.units <= change <= threshold.units { return 0 }
-  change * line.years
-}
-
-// Rule 4 again. Each closed year of the period, up to any sale, has one line for its use. Only a
-// sale's line can follow those.
+// Rule 4 again. Each closed year of the period, up to any sale, has one step for its use. Only a
+// sale's step can follow those.
 pub spec fn revisits_each_year(
-  lines: [Line],
+  steps: [Step],
   purchase: Purchase,
   years: [TaxYear],
   period: Int,
@@ -168,30 +305,30 @@ pub spec fn revisits_each_year(
   held = if purchase.sold is some(sale) { sale.year - purchase.year + 1 } else { years.size }
   revisited = min(min(closed_years(years), held), period)
   sales = if is_sale_due(purchase, years, period) { 1 } else { 0 }
-  lines.size == 1 + revisited + sales
-    and every age in 1..revisited { is_yearly_line(lines[age + 1], purchase, years[age]) }
+  steps.size == 1 + revisited + sales
+    and every age in 1..revisited { is_yearly_step(steps[age + 1], purchase, years[age]) }
 }
 
-// Rule 5. No line is dated after a sale. If it's due, the last line settles every year from then
-// to the end of the period. No other line is a sale's.
+// Rule 5. No step is dated after a sale. If it's due, the last step settles every year from then
+// to the end of the period. No other step is a sale's.
 pub spec fn settles_sale_once(
-  lines: [Line],
+  steps: [Step],
   purchase: Purchase,
   years: [TaxYear],
   period: Int,
 ) -> Bool {
   is_due = is_sale_due(purchase, years, period)
-  is_once = every i in 0..lines.size {
-    (lines[i].reason is :sale) == (is_due and i == lines.size - 1)
+  is_once = every i in 0..steps.size {
+    (steps[i].reason is :sale) == (is_due and i == steps.size - 1)
   }
 
   sale = purchase.sold else return is_once
-  last = lines.last() else return false
+  last = steps.last() else return false
   settles_the_rest = last.year == sale.year
     and sale.year + last.years == purchase.year + period - 1
     and last.new_share == if sale.treatment is :taxable { 100 } else { 0 }
 
-  is_once and lines.all(line => line.year <= sale.year) and (not is_due or settles_the_rest)
+  is_once and steps.all(step => step.year <= sale.year) and (not is_due or settles_the_rest)
 }
 
 // The year of the sale is closed, and the period has years left after it.
@@ -204,12 +341,12 @@ pub spec fn closed_years(years: [TaxYear]) -> Int {
   if years.last() is some(last) and last.true_share is none { years.size - 1 } else { years.size }
 }
 
-pub spec fn is_yearly_line(line: Line, purchase: Purchase, year: TaxYear) -> Bool {
+pub spec fn is_yearly_step(step: Step, purchase: Purchase, year: TaxYear) -> Bool {
   true_share = year.true_share else return false
-  line.reason is :yearly_use
-    and line.year == year.year
-    and line.years == 1
-    and line.new_share == purchase.use_in(year.year).share(true_share)
+  step.reason is :yearly_use
+    and step.year == year.year
+    and step.years == 1
+    and step.new_share == purchase.use_in(year.year).share(true_share)
 }
 
 // Rule 6. Each return has just the histories' lines of its year, and no line is left without a
@@ -242,26 +379,4 @@ pub proof fn one_more_line(before: [YearReturn], after: [YearReturn], sorted: [L
   }
 
   claim sorts_lines(after, sorted + [line])
-}
-
-// A history's newest line keeps its totals exact, if that line's own total is.
-pub proof fn one_more_total(history: History, threshold: Percent) {
-  require history.lines.size >= 1
-
-  spec earlier = history.lines[..history.lines.size - 1]
-  spec newest = history.lines[earlier.size]
-  spec shares = traced(earlier, threshold) + counted_change(newest, threshold)
-
-  require rounds_only_totals(earlier, history.tax, history.period, threshold)
-  require is_mean_share(newest.total, history.tax, shares, history.period)
-
-  claim traced(history.lines, threshold) == shares
-  claim rounds_only_totals(history.lines, history.tax, history.period, threshold)
-}
-
-// A share of the tax is the mean of a period in which every year has that share.
-pub proof fn same_share_each_year(total: Amount, tax: Amount, share: Percent, period: Int) {
-  require period >= 1 and is_nearest_cent(total, tax.units * share.units, 10_000)
-
-  claim is_mean_share(total, tax, share.units * period, period)
 }

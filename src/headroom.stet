@@ -1,15 +1,26 @@
-// Why a year's totals can't overflow, once all the tax together fits in an amount. A purchase's
-// lines in one year are neighbors, so together they only move its total from one point between zero
-// and its tax to another. Only proofs use this.
+// Why a year's totals can't overflow, once all the tax and debit notes together fit in an amount. A
+// purchase's lines in one of a year's totals are neighbors, so together they only move what's
+// reclaimed on it from one point between zero and its peak to another. Only proofs use this.
 import ./history { History }
 import ../reclaim { YearReturn }
 
-// In cents.
-pub spec fn total_tax(histories: [History]) -> Int { histories.sum(each => each.tax.units) }
+// The most that's ever reclaimed on the purchase, in cents.
+pub spec fn peak(history: History) -> Int {
+  opaque
 
-// Neither of the year's totals is more than `limit` cents from zero.
+  claim result >= 0 and history.lines.all(line => line.total.units <= result)
+  claim result == 0 or history.lines.any(line => line.total.units == result)
+
+  history.lines.max_by(line => line.total)?.total.units else 0
+}
+
+pub spec fn all_peaks(histories: [History]) -> Int { histories.sum(each => peak(each)) }
+
+// None of the year's totals is more than `limit` cents from zero.
 pub spec fn is_within(year: YearReturn, limit: Int) -> Bool {
-  0 <= year.provisional.units <= limit and -limit <= year.correction.units <= limit
+  0 <= year.provisional.units <= limit
+    and -limit <= year.amendments.units <= limit
+    and -limit <= year.correction.units <= limit
 }
 
 // The year was within `limit`, and has since been given its part of the history's first `count`
@@ -19,7 +30,12 @@ pub spec fn is_partway(year: YearReturn, limit: Int, history: History, count: In
   last = history.lines[count - 1]
   if year.year > last.year { return is_within(year, limit) }
 
-  tax = history.tax.units
-  has_room = last.total.units - tax - limit <= year.correction.units <= last.total.units + limit
-  is_within(year, limit + tax) and (year.year < last.year or has_room)
+  low = last.total.units - peak(history) - limit
+  high = last.total.units + limit
+  has_room = low <= year.correction.units <= high
+    and if last.reason is not (:settlement | :yearly_use | :sale) {
+      low <= year.amendments.units <= high and -limit <= year.correction.units <= limit
+    }
+
+  is_within(year, limit + peak(history)) and (year.year < last.year or has_room)
 }

@@ -1,12 +1,15 @@
 // Follows one purchase through the years, and lists all that's reclaimed or repaid on it.
+part proofs/history
+
 import json { Json }
 import time { Year }
 import ./amounts { Amount, Money, Percent, Points, fraction_of, whole }
 import ./calendar { TaxYear }
 import ./course { Step }
-import ./guarantees
+import ./guarantees { Entries, is_note, note_count, place, tax_so_far }
 import ./purchases { Name, Purchase, TaxNote }
 import ./spread { Period }
+import ./validity
 
 pub type Reason =
   | provisional   // the claim made during the year of purchase, on the estimate
@@ -46,52 +49,81 @@ pub type History {
   pub readonly period: Period,
   pub readonly lines: List<Line> = [],
 }
-  claim guarantees.stays_within_tax(@lines, @tax)
+  claim guarantees.stays_within_tax(@lines, @tax.units - guarantees.noted_tax(@lines))
   claim guarantees.is_in_order(@lines)
   claim every line in @lines { line.purchase == @purchase }
 
 // `years` runs from the year of purchase to the end of the books.
 pub fn follow(purchase: Purchase, years: [TaxYear], period: Period, threshold: Percent) -> History {
-  proved require years.size >= 1 and years[0].year == purchase.year and calendar.is_run(years)
-  proved require if purchase.sold is some(sale) { 0 <= sale.year - purchase.year < years.size }
+  proved require course.can_follow(purchase, years) and can_book(purchase, years)
 
-  claim result.purchase == purchase.id and result.tax == purchase.tax and result.period == period
-  claim guarantees.settles_at_true_share(result.lines, purchase, years[0])
-  claim guarantees.traces_first_year(result.lines, purchase, years[0], period)
-  claim guarantees.stays_within_period(result.lines, purchase, period)
-  claim guarantees.adjusts_past_threshold(result.lines, purchase.tax, period, threshold)
-  claim guarantees.rounds_only_totals(result.lines, purchase.tax, period, threshold)
-  claim guarantees.revisits_each_year(result.lines, purchase, years, period)
-  claim guarantees.settles_sale_once(result.lines, purchase, years, period)
+  claim result.period == period and guarantees.is_history_of(result, purchase, years, threshold)
 
-  var history = History { purchase: purchase.id, tax: purchase.tax, period }
   steps = course.steps_of(purchase, years, period, threshold)
+  notes = purchase.notes_in_order()
 
   // The steps before the booked year have no lines. A late invoice claims what they came to.
   booked = purchase.booked_year()
   start = steps.find_last_where(step => step.year < booked) else 0
-  notes = purchase.notes_in_order()
-  history.lines.reserve_exact(steps.size - start + notes.size)
-  history.add(
-    if booked > purchase.year {
-      amendment(booked, :late_invoice, steps[start].shares, period)
-    } else {
-      steps[0]
-    }
-  )
+  spec entries = guarantees.entries_for(purchase, steps, period)
+  prove entries == entries_of(purchase, steps[start..], notes, period)
+  prove guarantees.is_course(steps, purchase, years, period, threshold)
+  proof course_is_in_order(steps, purchase, years, period, threshold)
+  proof validity.stays_under_most_tax(purchase, notes)
+  history = history_from(purchase, steps[start..], notes, period)
+  proof keeps_the_rules(history, purchase, steps, notes, years, threshold)
+  history
+}
 
-  var reached = start, noted = 0
+// Gives a line to each step and each note. Only the first step may be from before the booked year.
+fn history_from(purchase: Purchase, steps: [Step], notes: [TaxNote], period: Period) -> History {
+  spec entries = entries_of(purchase, steps, notes, period)
+
+  proved require can_merge(entries, validity.booked_in(purchase))
+
+  claim never panics
+  claim terminates
+  claim result.purchase == purchase.id and result.period == period
+  claim result.tax.units == guarantees.tax_so_far(entries, notes.size)
+  claim result.tax.units == purchase.tax.units + guarantees.noted_tax(result.lines)
+  claim guarantees.shows_everything(result.lines, entries)
+
+  var history = History { purchase: purchase.id, tax: purchase.tax, period }
+  history.lines.reserve_exact(steps.size + notes.size)
+  booked = purchase.booked_year()
+  is_late = booked > purchase.year
+  history.add(
+    if is_late { amendment(booked, :late_invoice, steps[0].shares, period) } else { steps[0] }
+  )
+  proof one_more_right([], history.lines, 0, 0, entries)
+
+  var reached = 0, noted = 0
   while reached + 1 < steps.size or noted < notes.size {
+    invariant 0 <= reached < steps.size and 0 <= noted <= notes.size
+    invariant history.purchase == purchase.id and history.period == period
+    invariant history.lines.size == 1 + reached + noted
+      and guarantees.note_count(history.lines) == noted
+    invariant history.tax.units == guarantees.tax_so_far(entries, noted)
+    invariant history.tax.units == purchase.tax.units + guarantees.noted_tax(history.lines)
+    invariant guarantees.are_right(history.lines, entries)
+    invariant comes_first(history.lines[reached + noted], reached, noted, entries)
+    decreases steps.size + notes.size - reached - noted
+
+    spec before = history.lines
+
     // A year's notes come before its settlement, yearly use or sale.
     is_note_next = noted < notes.size
       and (reached + 1 == steps.size or notes[noted].year <= steps[reached + 1].year)
     if is_note_next {
+      prove guarantees.tax_so_far(entries, noted + 1) == history.tax.units + notes[noted].tax.units
       history.add_note(notes[noted], steps[reached].shares)
       noted += 1
     } else {
       reached += 1
       history.add(steps[reached])
     }
+
+    proof one_more_right(before, history.lines, reached, noted, entries)
   }
 
   history
@@ -100,6 +132,10 @@ pub fn follow(purchase: Purchase, years: [TaxYear], period: Period, threshold: P
 // An amendment changes no share. It's shown as going from nothing to the standing share, which is
 // the mean of `shares`, over the whole period.
 fn amendment(year: Year, reason: Reason, shares: Size, period: Period) -> Step {
+  proved require shares <= period * whole
+
+  claim guarantees.is_rounded_mean(result.new_share, shares, period)
+
   standing = Points.units(shares).div(period, :half_up)
   Step { year, reason, old_share: 0, new_share: standing, years: period, shares }
 }
@@ -111,7 +147,7 @@ pub fn History.reclaimed(self) -> Amount {
   @lines.last()?.total else 0
 }
 
-fn History.add_note(edit self, note: TaxNote, shares: Size) {
+inline fn History.add_note(edit self, note: TaxNote, shares: Size) {
   reason: Reason = if note.tax < 0 { :credit_note } else { :debit_note }
   @add(amendment(note.year, reason, shares, @period), note)
 }
@@ -120,6 +156,15 @@ fn History.add_note(edit self, note: TaxNote, shares: Size) {
 // totals are ever rounded, and a line is the gap between two of them, so rounding errors can't pile
 // up past zero or the tax paid.
 fn History.add(edit self, step: Step, note: TaxNote? = none) {
+  proved require step.shares <= @period * whole
+    and 0 <= @tax.units + (note?.tax.units else 0) <= Int.max_value()
+  proved require if @lines.last() is some(last) {
+    guarantees.place(last.year, last.reason) <= guarantees.place(step.year, step.reason)
+      and step.reason is not (:provisional | :late_invoice)
+  }
+
+  claim guarantees.is_mean_share(@lines[@lines.size - 1].total, @tax.units, step.shares, @period)
+
   Step { year, reason, old_share, new_share, years, shares } = step
   tax: Amount = @tax + (note?.tax else 0)
   total = fraction_of(tax, shares, @period * whole)

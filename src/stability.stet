@@ -5,12 +5,13 @@ part proofs/stability
 import ./amounts { Amount, Percent }
 import ./books { Books, Rules }
 import ./calendar { TaxYear, YearFigures }
-import ./guarantees
+import ./course { Step }
+import ./guarantees { Entries, is_note, note_count, place }
 import ./history { History, Line }
-import ./purchases { Purchase }
+import ./purchases { Purchase, TaxNote }
 import ../reclaim { Report, settle }
 import ./shares { Rounding }
-import ./validity
+import ./validity { booked_in }
 
 // The first `count` returns depend on nothing that's dated after them.
 pub proof fn settled_years_stand(before: Books, after: Books, count: Size) {
@@ -25,8 +26,9 @@ pub proof fn settled_years_stand(before: Books, after: Books, count: Size) {
   }
 }
 
-// Both have the same rules and figures for those years, and the same purchases in them, in the same
-// order. Later purchases may be anywhere among those, and may be of new kinds.
+// Both have the same rules and figures for those years, and the same purchases booked in them, in
+// the same order. Later purchases and late invoices may be anywhere among those, and may be of new
+// kinds.
 spec fn agree_on_first_years(before: Books, after: Books, count: Size) -> Bool {
   if not (1 <= count <= min(before.years.size, after.years.size)) { return false }
   last = before.years[count - 1].year
@@ -43,13 +45,19 @@ spec fn are_alike_until(
   b: [Purchase],
   b_rules: Rules,
 ) -> Bool {
-  a_bought = a.filter(purchase => purchase.year <= last)
-  b_bought = b.filter(purchase => purchase.year <= last)
+  a_bought = a.filter(purchase => booked_in(purchase) <= last)
+  b_bought = b.filter(purchase => booked_in(purchase) <= last)
   a_bought.size == b_bought.size and every i in 0..a_bought.size {
     is_bought_alike(a_bought[i], a_rules, b_bought[i], b_rules)
       and has_events_of(a_bought[i], b_bought[i], last)
       and has_events_of(b_bought[i], a_bought[i], last)
+      and have_same_notes(a_bought[i], b_bought[i], last)
   }
+}
+
+// Later notes may be listed anywhere among those up to `last`.
+spec fn have_same_notes(a: Purchase, b: Purchase, last: Int) -> Bool {
+  a.tax_notes.filter(note => note.year <= last) == b.tax_notes.filter(note => note.year <= last)
 }
 
 // `purchase` has each of the other's changes of use, and its sale, that are dated up to `last`.
@@ -58,12 +66,13 @@ spec fn has_events_of(purchase: Purchase, other: Purchase, last: Int) -> Bool {
     and if other.sold is some(sale) { sale.year > last or purchase.sold == sale }
 }
 
-// That condition isn't too strict to meet. Adding later years and their purchases meets it.
+// That condition isn't too strict to meet. Adding later years, and the purchases that are booked in
+// them, meets it.
 pub proof fn adding_later_entries_agrees(before: Books, after: Books) {
   require before.years.size >= 1 and before.years.is_prefix_of(after.years)
   require before.rules == after.rules and before.purchases.is_prefix_of(after.purchases)
   require every added in after.purchases[before.purchases.size..] {
-    added.year > before.years[before.years.size - 1].year
+    booked_in(added) > before.years[before.years.size - 1].year
   }
 
   claim agree_on_first_years(before, after, before.years.size)
@@ -85,7 +94,7 @@ pub proof fn provisional_claims_stand(before: Books, after: Books, at: Size) {
 }
 
 // The earlier years' figures, this year's estimate and its invoices are all still there. Its sales,
-// the real uses, sales of assets, late invoices and later years may have been added.
+// the real uses, sales of assets, more invoices, notes and later years may have been added.
 spec fn keeps_what_was_claimed_on(before: Books, after: Books, at: Size) -> Bool {
   figures = before.years.get(at) else return false
   again = after.years.get(at) else return false
@@ -99,11 +108,17 @@ spec fn keeps_what_was_claimed_on(before: Books, after: Books, at: Size) -> Bool
     }
 }
 
-// It's the same invoice, with the same intended use and the same adjustment period.
+// It's the same invoice, booked in the same year.
 spec fn is_bought_alike(a: Purchase, a_rules: Rules, b: Purchase, b_rules: Rules) -> Bool {
   a.id == b.id
-    and a.year == b.year
     and a.tax == b.tax
+    and booked_in(a) == booked_in(b)
+    and starts_alike(a, a_rules, b, b_rules)
+}
+
+// They have the same year, intended use and adjustment period.
+spec fn starts_alike(a: Purchase, a_rules: Rules, b: Purchase, b_rules: Rules) -> Bool {
+  a.year == b.year
     and a.use == b.use
     and a.asset == b.asset
     and if a.asset is some(kind) { a_rules.periods.get(kind) == b_rules.periods.get(kind) }

@@ -68,6 +68,8 @@ proof fn claim_comes_first(
   require history.lines.has(line) and line.reason is :provisional
 
   claim line == history.lines[0] and line.year == purchase.year
+
+  first_line(Followed { purchase, history, rules, years })
 }
 
 proof fn same_claim(
@@ -86,8 +88,43 @@ proof fn same_claim(
   require is_bought_alike(a_purchase, a_rules, b_purchase, b_rules)
   require a_years[0].year == b_years[0].year and a_purchase.year == a_years[0].year + at
   require a_years[at].estimate == b_years[at].estimate
+  require a.lines.size >= 1 and a.lines[0].reason is :provisional
 
-  claim a.lines[0] == b.lines[0]
+  claim b.lines.size >= 1 and a.lines[0] == b.lines[0]
+
+  first_line(Followed { purchase: a_purchase, history: a, rules: a_rules, years: a_years })
+  first_line(Followed { purchase: b_purchase, history: b, rules: b_rules, years: b_years })
+}
+
+proof fn first_line(followed: Followed) {
+  spec purchase = followed.purchase
+  spec lines = followed.history.lines
+
+  require guarantees.hold_for(followed.history, purchase, followed.rules, followed.years)
+
+  spec estimated =
+    purchase.use.share(followed.years[purchase.year - followed.years[0].year].estimate)
+
+  claim lines.size >= 1 and lines[0].year == max(booked_in(purchase), purchase.year)
+  claim lines[0].reason is :provisional | :late_invoice
+  claim (lines[0].reason is :provisional) == (booked_in(purchase) <= purchase.year)
+  claim if lines[0].reason is :provisional {
+    lines[0].old_share == 0
+      and lines[0].new_share == estimated
+      and lines[0].years == followed.history.period
+      and lines[0].amount == lines[0].total
+      and lines[0].ref is none
+      and lines[0].tax is none
+      and amounts.is_nearest_cent(lines[0].total, purchase.tax.units * estimated.units, 10_000)
+  }
+
+  steps = course_of(followed)
+  years = followed.years[purchase.year - followed.years[0].year..]
+  history.course_is_in_order(
+    steps, purchase, years, followed.history.period, followed.rules.threshold,
+  )
+  history.line_is_right(lines, entries_of(followed), 0)
+  history.is_gap(followed.history, 0)
 }
 
 proof fn same_tax_years(
@@ -118,17 +155,48 @@ spec fn is_sound(followed: Followed) -> Bool {
     and validity.is_good_purchase(purchase, rules, years[0].year, years.size)
 }
 
-// One purchase, in two sets of books that agree on their first `count` years.
-spec fn are_twins(a: Followed, b: Followed, count: Int) -> Bool {
-  is_sound(a)
-    and is_sound(b)
-    and 1 <= count <= min(a.years.size, b.years.size)
-    and a.years[..count] == b.years[..count]
+spec fn course_of(followed: Followed) -> [Step] {
+  Followed { purchase, history, rules, years } = followed
+  if not guarantees.hold_for(history, purchase, rules, years) { return [] }
+  course.steps_of(purchase, years[purchase.year - years[0].year..], history.period, rules.threshold)
+}
+
+spec fn entries_of(followed: Followed) -> Entries {
+  guarantees.entries_for(followed.purchase, course_of(followed), followed.history.period)
+}
+
+// A point in time: the end of the year `last`, or else just before that year is closed.
+spec data Cutoff { last: Int, is_closed: Bool }
+
+spec fn last_place(until: Cutoff) -> Int {
+  place(until.last, if until.is_closed { :sale } else { :credit_note })
+}
+
+spec fn last_closed(until: Cutoff) -> Int {
+  if until.is_closed { until.last } else { until.last - 1 }
+}
+
+// Two purchases whose years and uses agree up to the cutoff.
+spec fn are_used_alike(a: Followed, b: Followed, until: Cutoff) -> Bool {
+  if not (is_sound(a) and is_sound(b)) { return false }
+  at = until.last - a.years[0].year
+  closed = last_closed(until) - a.years[0].year + 1
+  0 <= at < min(a.years.size, b.years.size)
+    and a.years[0].year == b.years[0].year
+    and a.years[..closed] == b.years[..closed]
+    and a.years[at].estimate == b.years[at].estimate
     and a.rules.threshold == b.rules.threshold
-    and a.purchase.year <= a.years[count - 1].year
+    and starts_alike(a.purchase, a.rules, b.purchase, b.rules)
+    and has_events_of(a.purchase, b.purchase, last_closed(until))
+    and has_events_of(b.purchase, a.purchase, last_closed(until))
+}
+
+// One purchase, in two sets of books that agree up to the cutoff.
+spec fn are_twins(a: Followed, b: Followed, until: Cutoff) -> Bool {
+  are_used_alike(a, b, until)
+    and booked_in(a.purchase) <= until.last
     and is_bought_alike(a.purchase, a.rules, b.purchase, b.rules)
-    and has_events_of(a.purchase, b.purchase, a.years[count - 1].year)
-    and has_events_of(b.purchase, a.purchase, a.years[count - 1].year)
+    and have_same_notes(a.purchase, b.purchase, until.last)
 }
 
 // No year has two changes of use, so their order doesn't matter.
@@ -139,60 +207,284 @@ proof fn same_use(a: Purchase, b: Purchase, end: Int, last: Int, year: Int) {
   claim a.use_in(year) == b.use_in(year)
 }
 
-spec fn is_traced_alike(a: Line, b: Line) -> Bool {
-  a.purchase == b.purchase
-    and a.year == b.year
+spec fn is_traced_alike(a: Step, b: Step) -> Bool {
+  a.year == b.year
     and a.reason == b.reason
     and a.old_share == b.old_share
     and a.new_share == b.new_share
     and a.years == b.years
 }
 
-// If one has a line within those years, the other has a line with the same trace in the same place.
-proof fn same_trace(a: Followed, b: Followed, count: Int, i: Int) {
-  require are_twins(a, b, count)
-  require 0 <= i < a.history.lines.size and a.history.lines[i].year <= a.years[count - 1].year
+spec fn has_course(followed: Followed, steps: [Step]) -> Bool {
+  Followed { purchase, history, rules, years } = followed
+  is_sound(followed)
+    and guarantees.is_course(
+      steps,
+      purchase,
+      years[purchase.year - years[0].year..],
+      history.period,
+      rules.threshold,
+    )
+}
 
-  claim i < b.history.lines.size and is_traced_alike(a.history.lines[i], b.history.lines[i])
+// If one has a step by the cutoff, the other has a step with the same trace in the same place.
+proof fn same_trace(
+  a: Followed,
+  a_steps: [Step],
+  b: Followed,
+  b_steps: [Step],
+  until: Cutoff,
+  i: Int,
+) {
+  require are_used_alike(a, b, until) and has_course(a, a_steps) and has_course(b, b_steps)
+  require 0 <= i < a_steps.size and place(a_steps[i].year, a_steps[i].reason) <= last_place(until)
 
-  last = a.years[count - 1].year
+  claim i < b_steps.size and is_traced_alike(a_steps[i], b_steps[i])
+
   end = a.years[0].year + a.years.size
   start = a.purchase.year - a.years[0].year
-  prove a.years[0] == b.years[0]
-    and a.years[start] == b.years[start]
-    and a.years[count - 1] == b.years[count - 1]
+  period = a.history.period
+  prove period == b.history.period
+  history.course_is_in_order(a_steps, a.purchase, a.years[start..], period, a.rules.threshold)
+  prove guarantees.settles_at_true_share(a_steps, a.purchase, a.years[start])
+    and guarantees.settles_at_true_share(b_steps, b.purchase, b.years[start])
+  prove guarantees.traces_first_year(a_steps, a.purchase, a.years[start], period)
+    and guarantees.traces_first_year(b_steps, b.purchase, b.years[start], period)
+  prove a.years[start].estimate == b.years[start].estimate
+  if i >= 1 {
+    prove a_steps[i].year <= last_closed(until) and a.years[start] == b.years[start]
+    same_use(a.purchase, b.purchase, end, last_closed(until), a.purchase.year)
+    same_use(a.purchase, b.purchase, end, last_closed(until), a_steps[i].year)
+    prove b_steps.size >= 2 and is_traced_alike(a_steps[1], b_steps[1])
+  }
+
+  if i >= 2 {
+    age = a_steps[i].year - a.purchase.year
+    prove a.years[start + age] == b.years[start + age]
+    prove guarantees.revisits_each_year(a_steps, a.purchase, a.years[start..], period)
+      and guarantees.revisits_each_year(b_steps, b.purchase, b.years[start..], period)
+    prove guarantees.settles_sale_once(a_steps, a.purchase, a.years[start..], period)
+      and guarantees.settles_sale_once(b_steps, b.purchase, b.years[start..], period)
+    if a_steps[i].reason is not :sale {
+      prove guarantees.is_yearly_step(a_steps[i], a.purchase, a.years[start + i - 1])
+      prove i < b_steps.size
+        and guarantees.is_yearly_step(b_steps[i], b.purchase, b.years[start + i - 1])
+    } else {
+      prove a.purchase.sold == b.purchase.sold
+        and guarantees.is_sale_due(b.purchase, b.years[start..], period)
+      prove i == b_steps.size - 1
+    }
+
+    prove guarantees.adjusts_past_threshold(a_steps, period, a.rules.threshold)
+      and guarantees.adjusts_past_threshold(b_steps, period, a.rules.threshold)
+    prove a_steps[i].old_share == b_steps[i].old_share
+  }
+}
+
+// The traces fix the sums of the shares.
+proof fn same_step(
+  a: Followed,
+  a_steps: [Step],
+  b: Followed,
+  b_steps: [Step],
+  until: Cutoff,
+  i: Int,
+) {
+  require are_used_alike(a, b, until) and has_course(a, a_steps) and has_course(b, b_steps)
+  require 0 <= i < a_steps.size and place(a_steps[i].year, a_steps[i].reason) <= last_place(until)
+
+  claim i < b_steps.size and a_steps[i] == b_steps[i]
+
+  decreases i
+
+  period = a.history.period
+  prove period == b.history.period
+  history.course_is_in_order(
+    a_steps,
+    a.purchase,
+    a.years[a.purchase.year - a.years[0].year..],
+    period,
+    a.rules.threshold,
+  )
+  same_trace(a, a_steps, b, b_steps, until, i)
+  if i >= 2 { same_step(a, a_steps, b, b_steps, until, i - 1) }
+  prove guarantees.adjusts_past_threshold(a_steps, period, a.rules.threshold)
+    and guarantees.adjusts_past_threshold(b_steps, period, a.rules.threshold)
+}
+
+// `b` has each of the steps that `a` has by the cutoff, in the same place.
+spec fn has_steps_of(b: [Step], a: [Step], until: Cutoff) -> Bool {
+  every i in 0..a.size {
+    if place(a[i].year, a[i].reason) <= last_place(until) { i < b.size and a[i] == b[i] }
+  }
+}
+
+proof fn same_steps(a: Followed, b: Followed, until: Cutoff) {
+  require are_used_alike(a, b, until)
+
+  claim has_steps_of(course_of(b), course_of(a), until)
+
+  a_steps = course_of(a)
+  b_steps = course_of(b)
+  prove has_course(a, a_steps) and has_course(b, b_steps)
+  prove every i in 0..a_steps.size {
+    if place(a_steps[i].year, a_steps[i].reason) <= last_place(until) {
+      i < b_steps.size and a_steps[i] == b_steps[i]
+    }
+  } by {
+    same_step(a, a_steps, b, b_steps, until, i)
+  }
+}
+
+spec fn has_notes_of(b: [TaxNote], a: [TaxNote], last: Int) -> Bool {
+  every i in 0..a.size {
+    if a[i].year <= last { i < b.size and a[..i + 1] == b[..i + 1] }
+  }
+}
+
+// Up to `last` the two apply the same notes, and all that they apply afterward are later.
+proof fn same_notes(a: [TaxNote], b: [TaxNote], last: Int, year: Int) {
+  require a.filter(note => note.year <= last) == b.filter(note => note.year <= last)
+
+  spec shared = purchases.applied_until(a, min(last, year))
+  spec all = purchases.applied_until(a, year)
+
+  claim shared.is_prefix_of(all) and shared.is_prefix_of(purchases.applied_until(b, year))
+  claim if year <= last { all == purchases.applied_until(b, year) }
+  claim every i in shared.size..all.size { all[i].year > last }
+
+  decreases year + 1
+
+  if year >= 0 {
+    same_notes(a, b, last, year - 1)
+    if year <= last {
+      year_of_earlier(a, last, year)
+      year_of_earlier(b, last, year)
+    } else {
+      prove purchases.of_year(a, year).all(note => note.year > last)
+    }
+  }
+}
+
+proof fn year_of_earlier(notes: [TaxNote], last: Int, year: Int) {
+  require year <= last
+
+  claim purchases.of_year(notes.filter(note => note.year <= last), year)
+    == purchases.of_year(notes, year)
+}
+
+spec fn has_entries_of(b: Entries, a: Entries, until: Cutoff) -> Bool {
+  a.invoiced == b.invoiced
+    and a.period == b.period
+    and a.late_in == b.late_in
+    and a.steps.size >= 1
+    and b.steps.size >= 1
+    and a.steps[0] == b.steps[0]
+    and has_steps_of(b.steps, a.steps, until)
+    and has_notes_of(b.notes, a.notes, until.last)
+}
+
+proof fn same_entries(a: Followed, b: Followed, until: Cutoff) {
+  require are_twins(a, b, until)
+
+  claim has_entries_of(entries_of(b), entries_of(a), until)
+
+  a_steps = course_of(a)
+  b_steps = course_of(b)
+  same_steps(a, b, until)
+  same_steps(b, a, until)
   prove a.history.period == b.history.period
-  same_use(a.purchase, b.purchase, end, last, a.purchase.year)
-  same_use(a.purchase, b.purchase, end, last, a.history.lines[i].year)
-
-  // Only a yearly line needs help, to find its year.
-  if i >= 2 and a.history.lines[i].reason is not :sale {
-    prove guarantees.is_yearly_line(a.history.lines[i], a.purchase, a.years[start + i - 1])
-    prove a.years[start + i - 1] == b.years[start + i - 1]
-    prove i < b.history.lines.size
-      and guarantees.is_yearly_line(b.history.lines[i], b.purchase, b.years[start + i - 1])
-  }
+  prove has_course(a, a_steps) and has_course(b, b_steps)
+  prove a_steps.size >= 1
+    and b_steps.size >= 1
+    and a_steps[0].year == a.purchase.year
+    and a_steps[0].reason is :provisional
+  same_start(a_steps, b_steps, booked_in(a.purchase), until)
+  same_notes(a.purchase.tax_notes, b.purchase.tax_notes, until.last, 9999)
+  prove has_notes_of(
+    purchases.applied(b.purchase.tax_notes),
+    purchases.applied(a.purchase.tax_notes),
+    until.last,
+  )
 }
 
-// The traces fix the totals, and the totals fix the amounts.
-proof fn same_lines(a: History, b: History, threshold: Percent, count: Int) {
-  require a.tax == b.tax and a.period == b.period
-  require guarantees.rounds_only_totals(a.lines, a.tax, a.period, threshold)
-  require guarantees.rounds_only_totals(b.lines, b.tax, b.period, threshold)
-  require 0 <= count <= min(a.lines.size, b.lines.size)
-  require every i in 0..count { is_traced_alike(a.lines[i], b.lines[i]) }
+proof fn same_start(a: [Step], b: [Step], booked: Int, until: Cutoff) {
+  require has_steps_of(a, b, until) and has_steps_of(b, a, until) and booked <= until.last
+  require a.size >= 1 and a[0].reason is :provisional and a[0].year <= booked
 
-  claim a.lines[..count] == b.lines[..count]
+  spec start = a.find_last_where(step => step.year < booked) else 0
 
-  if count > 0 {
-    same_lines(a, b, threshold, count - 1)
-    shares = guarantees.traced(a.lines[..count], threshold)
-    prove shares == guarantees.traced(b.lines[..count], threshold)
-    one_nearest_cent(a.lines[count - 1].total, b.lines[count - 1].total, a.tax, shares, a.period)
-  }
+  claim start == (b.find_last_where(step => step.year < booked) else 0)
+  claim start < b.size and a[start] == b[start] and has_steps_of(b[start..], a[start..], until)
+
+  other = b.find_last_where(step => step.year < booked) else 0
+  prove start < b.size and a[start] == b[start]
+  prove other < a.size and a[other] == b[other]
 }
 
-proof fn one_nearest_cent(a: Amount, b: Amount, tax: Amount, shares: Int, period: Int) {
+// Two histories whose entries agree up to the cutoff.
+spec fn are_merged_alike(
+  a: History,
+  a_entries: Entries,
+  b: History,
+  b_entries: Entries,
+  until: Cutoff,
+) -> Bool {
+  a.purchase == b.purchase
+    and a_entries.period >= 1
+    and guarantees.shows_everything(a.lines, a_entries)
+    and guarantees.shows_everything(b.lines, b_entries)
+    and has_entries_of(a_entries, b_entries, until)
+    and has_entries_of(b_entries, a_entries, until)
+}
+
+// They have the same steps and notes for their first `count` lines, of which `noted` are notes.
+spec fn have_same_first(a: Entries, b: Entries, count: Int, noted: Int) -> Bool {
+  reached = max(count - noted - 1, 0)
+  0 <= noted <= min(a.notes.size, b.notes.size)
+    and reached < min(a.steps.size, b.steps.size)
+    and a.notes[..noted] == b.notes[..noted]
+    and a.steps[reached] == b.steps[reached]
+}
+
+// The lines so far fix which step or note is next, and that fixes its line.
+proof fn same_next_line(
+  a: History,
+  a_entries: Entries,
+  b: History,
+  b_entries: Entries,
+  until: Cutoff,
+  i: Int,
+) {
+  require are_merged_alike(a, a_entries, b, b_entries, until)
+  require 0 <= i < a.lines.size and i <= b.lines.size and a.lines[..i] == b.lines[..i]
+  require place(a.lines[i].year, a.lines[i].reason) <= last_place(until)
+  require have_same_first(a_entries, b_entries, i, note_count(a.lines[..i]))
+
+  claim i < b.lines.size and a.lines[i] == b.lines[i]
+  claim have_same_first(a_entries, b_entries, i + 1, note_count(a.lines[..i + 1]))
+
+  noted = note_count(a.lines[..i + 1])
+  history.line_is_right(a.lines, a_entries, i)
+  if i > 0 {
+    history.line_is_right(a.lines, a_entries, i - 1)
+    history.line_is_right(b.lines, b_entries, i - 1)
+  }
+
+  prove have_same_first(a_entries, b_entries, i + 1, noted)
+  history.line_is_right(b.lines, b_entries, i)
+  prove is_note(a.lines[i].reason) == is_note(b.lines[i].reason)
+  prove noted == note_count(b.lines[..i + 1])
+  shares = a_entries.steps[i - noted].shares
+  tax = guarantees.tax_so_far(a_entries, noted)
+  prove tax == guarantees.tax_so_far(b_entries, noted)
+  one_nearest_cent(a.lines[i].total, b.lines[i].total, tax, shares, a_entries.period)
+  one_rounded_mean(a.lines[i].new_share, b.lines[i].new_share, shares, a_entries.period)
+  history.is_gap(a, i)
+  history.is_gap(b, i)
+}
+
+proof fn one_nearest_cent(a: Amount, b: Amount, tax: Int, shares: Int, period: Int) {
   require period >= 1
   require guarantees.is_mean_share(a, tax, shares, period)
     and guarantees.is_mean_share(b, tax, shares, period)
@@ -200,23 +492,64 @@ proof fn one_nearest_cent(a: Amount, b: Amount, tax: Amount, shares: Int, period
   claim a == b
 }
 
-proof fn same_year_of_history(a: Followed, b: Followed, count: Int, year: Int) {
-  require are_twins(a, b, count) and year <= a.years[count - 1].year
+proof fn one_rounded_mean(a: Percent, b: Percent, shares: Int, period: Int) {
+  require period >= 1
+
+  claim if guarantees.is_rounded_mean(a, shares, period)
+      and guarantees.is_rounded_mean(b, shares, period) {
+    a == b
+  }
+}
+
+proof fn same_lines(
+  a: History,
+  a_entries: Entries,
+  b: History,
+  b_entries: Entries,
+  until: Cutoff,
+  count: Int,
+) {
+  require are_merged_alike(a, a_entries, b, b_entries, until) and 0 <= count <= a.lines.size
+  require count == 0
+    or place(a.lines[count - 1].year, a.lines[count - 1].reason) <= last_place(until)
+
+  claim count <= b.lines.size and a.lines[..count] == b.lines[..count]
+  claim have_same_first(a_entries, b_entries, count, note_count(a.lines[..count]))
+
+  if count > 0 {
+    same_lines(a, a_entries, b, b_entries, until, count - 1)
+    same_next_line(a, a_entries, b, b_entries, until, count - 1)
+  }
+}
+
+proof fn same_first_lines(a: Followed, b: Followed, until: Cutoff, count: Int) {
+  spec lines = a.history.lines
+
+  require are_twins(a, b, until) and 0 <= count <= lines.size
+  require count == 0 or place(lines[count - 1].year, lines[count - 1].reason) <= last_place(until)
+
+  claim count <= b.history.lines.size and lines[..count] == b.history.lines[..count]
+
+  same_entries(a, b, until)
+  same_entries(b, a, until)
+  same_lines(a.history, entries_of(a), b.history, entries_of(b), until, count)
+}
+
+proof fn same_year_of_history(a: Followed, b: Followed, until: Cutoff, year: Int) {
+  require are_twins(a, b, until) and until.is_closed and year <= until.last
 
   claim guarantees.dated(a.history.lines, year) == guarantees.dated(b.history.lines, year)
 
-  last = a.years[count - 1].year
   a_lines = a.history.lines
   b_lines = b.history.lines
-  shared = a_lines.find_where(line => line.year > last) else a_lines.size
-  prove every i in 0..shared { i < b_lines.size and is_traced_alike(a_lines[i], b_lines[i]) } by {
-    same_trace(a, b, count, i)
-  }
-
-  same_lines(a.history, b.history, a.rules.threshold, shared)
+  shared = a_lines.find_where(line => line.year > until.last) else a_lines.size
+  same_first_lines(a, b, until, shared)
 
   // By symmetry, `b` has no more lines in those years than `a` has.
-  if shared < b_lines.size and b_lines[shared].year <= last { same_trace(b, a, count, shared) }
+  if shared < b_lines.size and b_lines[shared].year <= until.last {
+    same_first_lines(b, a, until, shared + 1)
+  }
+
   nothing_dated_after(a.history, shared, year)
   nothing_dated_after(b.history, shared, year)
 }
@@ -273,7 +606,7 @@ proof fn same_year(
   last = a_years[count - 1].year
   i = a.size - 1
   j = b.size - 1
-  if i >= 0 and a[i].year > last {
+  if i >= 0 and booked_in(a[i]) > last {
     same_year(
       a[..i],
       a_histories[..i],
@@ -287,7 +620,7 @@ proof fn same_year(
       year,
     )
     nothing_dated_after(a_histories[i], 0, year)
-  } else if j >= 0 and b[j].year > last {
+  } else if j >= 0 and booked_in(b[j]) > last {
     same_year(
       a,
       a_histories,
@@ -317,7 +650,7 @@ proof fn same_year(
     same_year_of_history(
       Followed { purchase: a[i], history: a_histories[i], rules: a_rules, years: a_years },
       Followed { purchase: b[j], history: b_histories[j], rules: b_rules, years: b_years },
-      count,
+      Cutoff { last, is_closed: true },
       year,
     )
   }

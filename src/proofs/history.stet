@@ -1,0 +1,264 @@
+// Why a history keeps the rules, given that its course does.
+part of history
+
+// The booked year and the notes have passed their checks.
+pub spec fn can_book(purchase: Purchase, years: [TaxYear]) -> Bool {
+  end = purchase.year + years.size
+  purchase.year <= validity.booked_in(purchase) < end
+    and validity.most_tax(purchase) <= Int.max_value()
+    and validity.are_good_notes(purchases.applied(purchase.tax_notes), purchase, end)
+}
+
+spec fn entries_of(purchase: Purchase, steps: [Step], notes: [TaxNote], period: Int) -> Entries {
+  booked = validity.booked_in(purchase)
+  late_in: Int? = if booked > purchase.year { booked } else { none }
+  Entries { invoiced: purchase.tax.units, period, late_in, steps, notes }
+}
+
+// The steps and the notes are each in order, from the booked year on, and the tax always fits.
+spec fn can_merge(entries: Entries, booked: Int) -> Bool {
+  Entries { period, late_in, steps, notes, .. } = entries
+  steps.size >= 1
+    and (late_in is not none or (steps[0].reason is :provisional and steps[0].year == booked))
+    and steps.all(step => step.shares <= period * 10_000)
+    and (every i in 1..steps.size {
+      steps[i].year >= booked
+        and steps[i].reason is :settlement | :yearly_use | :sale
+        and place(steps[i - 1].year, steps[i - 1].reason) <= place(steps[i].year, steps[i].reason)
+    })
+    and notes.all(note => note.year >= booked)
+    and notes.sorted((a, b) => a.year < b.year)
+    and every noted in 0..=notes.size { 0 <= tax_so_far(entries, noted) <= Int.max_value() }
+}
+
+// Neither the next step nor the next note belongs before this line.
+spec fn comes_first(line: Line, reached: Int, noted: Int, entries: Entries) -> Bool {
+  here = place(line.year, line.reason)
+  (if entries.steps.get(reached + 1) is some(step) { here <= place(step.year, step.reason) })
+    and if entries.notes.get(noted) is some(note) { here <= place(note.year, :credit_note) }
+}
+
+proof fn one_more_right(before: [Line], after: [Line], reached: Int, noted: Int, entries: Entries) {
+  require after.size == before.size + 1 and after[..before.size] == before
+  require guarantees.are_right(before, entries)
+  require before.size == reached + noted and note_count(after) == noted
+  require guarantees.is_right(after[before.size], reached, noted, entries)
+
+  claim guarantees.are_right(after, entries)
+}
+
+pub proof fn course_is_in_order(
+  steps: [Step],
+  purchase: Purchase,
+  years: [TaxYear],
+  period: Int,
+  threshold: Percent,
+) {
+  require course.can_follow(purchase, years)
+    and guarantees.is_course(steps, purchase, years, period, threshold)
+
+  claim steps.size >= 1 and steps[0].reason is :provisional and steps[0].year == purchase.year
+  claim every i in 1..steps.size {
+    (if i == 1 { steps[i].reason is :settlement } else { steps[i].reason is :yearly_use | :sale })
+      and place(steps[i - 1].year, steps[i - 1].reason) <= place(steps[i].year, steps[i].reason)
+  }
+
+  claim every step in steps {
+    purchase.year <= step.year < purchase.year + min(period, years.size)
+      and step.shares <= period * 10_000
+      and if purchase.sold is some(sale) { step.year <= sale.year }
+  }
+
+  prove every i in 2..steps.size {
+    steps[i].reason is :sale
+      or steps[i].reason is :yearly_use and steps[i].year == purchase.year + i - 1
+  } by {
+    if steps[i].reason is not :sale {
+      prove guarantees.is_yearly_step(steps[i], purchase, years[i - 1])
+    }
+  }
+}
+
+// What's right for one line, with all that the lines so far add to the tax.
+pub proof fn line_is_right(lines: [Line], entries: Entries, i: Int) {
+  require guarantees.are_right(lines, entries) and 0 <= i < lines.size
+
+  spec noted = note_count(lines[..i + 1])
+
+  claim guarantees.is_right(lines[i], i - noted, noted, entries)
+  claim noted == note_count(lines[..i]) + if is_note(lines[i].reason) { 1 } else { 0 }
+}
+
+proof fn notes_add_up(lines: [Line], entries: Entries, count: Int) {
+  require guarantees.are_right(lines, entries) and 0 <= count <= lines.size
+
+  claim entries.invoiced + guarantees.noted_tax(lines[..count])
+    == tax_so_far(entries, note_count(lines[..count]))
+
+  if count > 0 {
+    notes_add_up(lines, entries, count - 1)
+    line_is_right(lines, entries, count - 1)
+  }
+}
+
+proof fn keeps_the_rules(
+  history: History,
+  purchase: Purchase,
+  steps: [Step],
+  notes: [TaxNote],
+  years: [TaxYear],
+  threshold: Percent,
+) {
+  spec lines = history.lines
+  spec period = history.period
+  spec entries = guarantees.entries_for(purchase, steps, period)
+
+  require course.can_follow(purchase, years) and can_book(purchase, years)
+  require guarantees.is_course(steps, purchase, years, period, threshold)
+  require notes == entries.notes and is_permutation(notes, purchase.tax_notes)
+  require guarantees.are_right(lines, entries)
+
+  claim tax_so_far(entries, notes.size) == validity.tax_after(purchase, purchase.tax_notes)
+  claim every i in 0..lines.size {
+    guarantees.is_timely(lines[i], purchase, period)
+      and lines[i].year < purchase.year + years.size
+      and lines[i].total.units <= validity.most_tax(purchase)
+      and guarantees.is_fair(
+        lines[i],
+        purchase.tax.units + guarantees.noted_tax(lines[..i + 1]),
+        period,
+        threshold,
+      )
+  }
+
+  permutation_sum(notes, purchase.tax_notes, note => note.tax.units)
+  prove every i in 0..lines.size {
+    guarantees.is_timely(lines[i], purchase, period) and lines[i].year < purchase.year + years.size
+  } by {
+    line_is_right(lines, entries, i)
+    course_is_in_order(steps, purchase, years, period, threshold)
+  }
+
+  prove every i in 0..lines.size { lines[i].total.units <= validity.most_tax(purchase) } by {
+    line_is_right(lines, entries, i)
+    validity.stays_under_most_tax(purchase, notes)
+    course_is_in_order(steps, purchase, years, period, threshold)
+    noted = note_count(lines[..i + 1])
+    prove tax_so_far(entries, noted) == validity.tax_after(purchase, notes[..noted])
+    mean_is_within(
+      lines[i].total,
+      tax_so_far(entries, noted),
+      entries.steps[i - noted].shares,
+      period,
+    )
+  }
+
+  prove every i in 0..lines.size {
+    guarantees.is_fair(
+      lines[i],
+      purchase.tax.units + guarantees.noted_tax(lines[..i + 1]),
+      period,
+      threshold,
+    )
+  } by {
+    notes_add_up(lines, entries, i + 1)
+    course_is_in_order(steps, purchase, years, period, threshold)
+    prove guarantees.adjusts_past_threshold(steps, period, threshold)
+    line_is_fair(history, entries, steps, threshold, i)
+  }
+}
+
+proof fn mean_is_within(total: Amount, tax: Int, shares: Int, period: Int) {
+  require period >= 1
+    and tax >= 0
+    and shares <= period * 10_000
+    and guarantees.is_mean_share(total, tax, shares, period)
+
+  claim total.units <= tax
+}
+
+proof fn line_is_fair(
+  history: History,
+  entries: Entries,
+  steps: [Step],
+  threshold: Percent,
+  i: Int,
+) {
+  spec lines = history.lines
+  spec period = history.period
+  spec start = steps.size - entries.steps.size
+
+  require start >= 0 and entries.steps == steps[start..] and entries.period == period
+  require start == 0 or entries.late_in is not none
+  require guarantees.are_right(lines, entries) and 0 <= i < lines.size
+  require guarantees.adjusts_past_threshold(steps, period, threshold)
+  require every at in 0..steps.size { (at < 2) == (steps[at].reason is :provisional | :settlement) }
+
+  claim guarantees.is_fair(
+    lines[i],
+    tax_so_far(entries, note_count(lines[..i + 1])),
+    period,
+    threshold,
+  )
+
+  line_is_right(lines, entries, i)
+  line = lines[i]
+  noted = note_count(lines[..i + 1])
+  tax = tax_so_far(entries, noted)
+  at = start + i - noted
+  prove steps[at] == entries.steps[i - noted]
+  if line.reason is :provisional | :settlement {
+    same_share_each_year(line.total, tax, line.new_share, period)
+  } else if line.reason is :yearly_use | :sale {
+    prove at >= 2 and i - noted >= 1
+    line_is_right(lines, entries, i - 1)
+    prove steps[at - 1] == entries.steps[i - 1 - noted]
+    prove lines[i - 1].total.units + line.amount.units == line.total.units by { is_gap(history, i) }
+    gap_is_fair(
+      lines[i - 1].total,
+      line.total,
+      tax,
+      steps[at - 1].shares,
+      steps[at],
+      period,
+      threshold,
+    )
+  }
+}
+
+pub proof fn is_gap(history: History, i: Int) {
+  require 0 <= i < history.lines.size
+
+  claim history.lines[i].amount.units
+    == history.lines[i].total.units - if i == 0 { 0 } else { history.lines[i - 1].total.units }
+}
+
+// The mean of a period in which every year has one share is that share.
+proof fn same_share_each_year(total: Amount, tax: Int, share: Percent, period: Int) {
+  require period >= 1 and guarantees.is_mean_share(total, tax, period * share.units, period)
+
+  claim amounts.is_nearest_cent(total, tax * share.units, 10_000)
+}
+
+proof fn gap_is_fair(
+  before: Amount,
+  after: Amount,
+  tax: Int,
+  shares: Int,
+  step: Step,
+  period: Int,
+  threshold: Percent,
+) {
+  require period >= 1 and step.shares == shares + guarantees.counted_change(step, threshold)
+  require guarantees.is_mean_share(before, tax, shares, period)
+  require guarantees.is_mean_share(after, tax, step.shares, period)
+
+  claim guarantees.is_fair_adjustment(
+    after.units - before.units,
+    tax,
+    step.new_share.units - step.old_share.units,
+    step.years,
+    period,
+    threshold,
+  )
+}
