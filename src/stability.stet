@@ -1,5 +1,5 @@
-// Rule 7, as laws about two sets of books: what's been returned stays as it was, whatever is
-// entered afterward. Only proofs use this.
+// Rules 7 and 8, as laws about two sets of books: what's been returned stays as it was, whatever is
+// entered afterward, and it ends the same whenever it's entered. Only proofs use this.
 part proofs/stability
 
 import ./amounts { Amount, Percent }
@@ -106,6 +106,77 @@ spec fn keeps_what_was_claimed_on(before: Books, after: Books, at: Size) -> Bool
       bought.year != figures.year
         or any kept in after.purchases { is_bought_alike(bought, before.rules, kept, after.rules) }
     }
+}
+
+// Closing a year leaves the lines of its notes and late invoices as they were.
+pub proof fn amendments_stand(before: Books, after: Books, at: Size) {
+  require keeps_what_was_amended(before, after, at)
+
+  claim if settle(before) returns first and settle(after) returns second {
+    every line in first.years[at].lines {
+      if line.reason is :late_invoice | :credit_note | :debit_note {
+        second.years[at].lines.has(line)
+      }
+    }
+  }
+
+  if settle(before) returns first and settle(after) returns second {
+    same_amendments(before, first, after, second, at)
+  }
+}
+
+// The earlier years' figures and events, this year's estimate, and the invoices and notes so far
+// are all still there. Its sales, the real uses, sales of assets, more invoices and later years may
+// have been added.
+spec fn keeps_what_was_amended(before: Books, after: Books, at: Size) -> Bool {
+  figures = before.years.get(at) else return false
+  again = after.years.get(at) else return false
+  before.rules.rounding == after.rules.rounding
+    and before.rules.threshold == after.rules.threshold
+    and before.years[..at] == after.years[..at]
+    and figures.year == again.year
+    and figures.estimate == again.estimate
+    and every bought in before.purchases {
+      booked_in(bought) > figures.year or any kept in after.purchases {
+        is_amended_alike(bought, before.rules, kept, after.rules, figures.year)
+      }
+    }
+}
+
+spec fn is_amended_alike(
+  a: Purchase,
+  a_rules: Rules,
+  b: Purchase,
+  b_rules: Rules,
+  year: Int,
+) -> Bool {
+  is_bought_alike(a, a_rules, b, b_rules)
+    and has_events_of(a, b, year - 1)
+    and has_events_of(b, a, year - 1)
+    and have_same_notes(a, b, year)
+}
+
+// Rule 8. The purchase at `at` ends with what it would have, had it been booked on time with its
+// corrected tax and no notes.
+pub proof fn ends_as_if_on_time(books: Books, on_time: Books, at: Size) {
+  require has_it_on_time(on_time, books, at)
+
+  claim if settle(books) returns first and settle(on_time) returns second {
+    first.histories[at].reclaimed() == second.histories[at].reclaimed()
+  }
+
+  if settle(books) returns first and settle(on_time) returns second {
+    same_ending(books, first, on_time, second, at)
+  }
+}
+
+spec fn has_it_on_time(on_time: Books, books: Books, at: Size) -> Bool {
+  real = books.purchases.get(at) else return false
+  ideal = on_time.purchases.get(at) else return false
+  identical(on_time.rules, books.rules)
+    and on_time.years == books.years
+    and ideal == Purchase { ..real, tax: ideal.tax, booked: none, tax_notes: [] }
+    and ideal.tax.units == validity.tax_after(real, real.tax_notes)
 }
 
 // It's the same invoice, booked in the same year.

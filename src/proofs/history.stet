@@ -89,7 +89,7 @@ pub proof fn line_is_right(lines: [Line], entries: Entries, i: Int) {
   claim noted == note_count(lines[..i]) + if is_note(lines[i].reason) { 1 } else { 0 }
 }
 
-proof fn notes_add_up(lines: [Line], entries: Entries, count: Int) {
+pub proof fn notes_add_up(lines: [Line], entries: Entries, count: Int) {
   require guarantees.are_right(lines, entries) and 0 <= count <= lines.size
 
   claim entries.invoiced + guarantees.noted_tax(lines[..count])

@@ -1,4 +1,5 @@
-// Why the laws of rule 7 hold. They follow from the claims of `settle`, which fix every line.
+// Why the laws of rules 7 and 8 hold. They follow from the claims of `settle`, which fix every
+// line.
 part of stability
 
 spec fn tax_years_of(report: Report) -> [TaxYear] { report.years.map(each => each.tax_year()) }
@@ -690,4 +691,147 @@ proof fn report_is_sound(report: Report, books: Books) {
   require is_report_of(report, books) and validity.are_good(books)
 
   claim are_sound(books.purchases, report.histories, books.rules, tax_years_of(report))
+}
+
+spec fn followed_at(report: Report, books: Books, at: Int) -> Followed {
+  require 0 <= at < min(books.purchases.size, report.histories.size)
+
+  Followed {
+    purchase: books.purchases[at],
+    history: report.histories[at],
+    rules: books.rules,
+    years: tax_years_of(report),
+  }
+}
+
+// Such a line comes before its year's closing, so its purchase's twin has it too.
+proof fn same_amendments(before: Books, first: Report, after: Books, second: Report, at: Size) {
+  require is_report_of(first, before) and is_report_of(second, after)
+  require validity.are_good(before) and validity.are_good(after)
+  require keeps_what_was_amended(before, after, at)
+
+  claim every line in first.years[at].lines {
+    if line.reason is :late_invoice | :credit_note | :debit_note {
+      second.years[at].lines.has(line)
+    }
+  }
+
+  a_years = tax_years_of(first)
+  b_years = tax_years_of(second)
+  year = before.years[at].year
+  same_tax_years(a_years, before.years, b_years, after.years, before.rules.rounding, at)
+  report_is_sound(first, before)
+  report_is_sound(second, after)
+  prove a_years[at].year == year
+    and b_years[at].year == year
+    and a_years[at].estimate == b_years[at].estimate
+  prove year == a_years[0].year + at and year == b_years[0].year + at
+  prove every line in first.years[at].lines {
+    if line.reason is :late_invoice | :credit_note | :debit_note {
+      second.years[at].lines.has(line)
+    }
+  } by {
+    is_in_return(first, at, line)
+    is_in_return(second, at, line)
+    if first.histories.find_where(each => each.lines.has(line)) is some(i) {
+      a = followed_at(first, before, i)
+      prove is_sound(a) and booked_in(a.purchase) <= year
+      if after.purchases.find_where(
+        kept => is_amended_alike(a.purchase, before.rules, kept, after.rules, year)
+      ) is some(j) {
+        b = followed_at(second, after, j)
+        prove is_sound(b)
+        twin_has_line(a, b, Cutoff { last: year, is_closed: false }, line)
+        prove second.histories[j].lines.has(line)
+      }
+    }
+  }
+}
+
+proof fn twin_has_line(a: Followed, b: Followed, until: Cutoff, line: Line) {
+  require are_twins(a, b, until) and a.history.lines.has(line)
+  require place(line.year, line.reason) <= last_place(until)
+
+  claim b.history.lines.has(line)
+
+  if a.history.lines.find(line) is some(i) {
+    same_first_lines(a, b, until, i + 1)
+    prove b.history.lines[i] == line
+  }
+}
+
+// Both have the same course, and each ends at its last step, with all of its notes applied.
+proof fn same_ending(books: Books, first: Report, on_time: Books, second: Report, at: Size) {
+  require is_report_of(first, books) and is_report_of(second, on_time)
+  require validity.are_good(books) and validity.are_good(on_time)
+  require has_it_on_time(on_time, books, at)
+
+  claim first.histories[at].reclaimed() == second.histories[at].reclaimed()
+
+  years = tax_years_of(first)
+  same_tax_years(
+    years,
+    books.years,
+    tax_years_of(second),
+    on_time.years,
+    books.rules.rounding,
+    years.size,
+  )
+  report_is_sound(first, books)
+  report_is_sound(second, on_time)
+  a = followed_at(first, books, at)
+  b = followed_at(second, on_time, at)
+  prove is_sound(a) and is_sound(b) and a.years == b.years
+  prove a.history.tax == b.history.tax and a.history.period == b.history.period
+  same_last_total(a, b, Cutoff { last: years[0].year + years.size - 1, is_closed: true })
+}
+
+proof fn same_last_total(a: Followed, b: Followed, until: Cutoff) {
+  require are_used_alike(a, b, until) and a.years == b.years
+  require until.is_closed and until.last == a.years[0].year + a.years.size - 1
+  require a.history.tax == b.history.tax and a.history.period == b.history.period
+
+  claim a.history.reclaimed() == b.history.reclaimed()
+
+  same_steps(a, b, until)
+  same_steps(b, a, until)
+  ends_at_last_step(a)
+  ends_at_last_step(b)
+  a_steps = course_of(a)
+  b_steps = course_of(b)
+  prove a_steps.size == b_steps.size and a_steps[a_steps.size - 1] == b_steps[a_steps.size - 1]
+  one_nearest_cent(
+    a.history.reclaimed(),
+    b.history.reclaimed(),
+    a.history.tax.units,
+    a_steps[a_steps.size - 1].shares,
+    a.history.period,
+  )
+}
+
+proof fn ends_at_last_step(followed: Followed) {
+  require is_sound(followed)
+
+  spec steps = course_of(followed)
+  spec lines = followed.history.lines
+
+  claim steps.size >= 1
+    and steps[steps.size - 1].year < followed.years[0].year + followed.years.size
+  claim guarantees.is_mean_share(
+    followed.history.reclaimed(),
+    followed.history.tax.units,
+    steps[steps.size - 1].shares,
+    followed.history.period,
+  )
+
+  purchase = followed.purchase
+  years = followed.years[purchase.year - followed.years[0].year..]
+  entries = entries_of(followed)
+  history.course_is_in_order(
+    steps, purchase, years, followed.history.period, followed.rules.threshold,
+  )
+  prove entries.steps.size >= 1 and entries.steps[entries.steps.size - 1] == steps[steps.size - 1]
+  history.line_is_right(lines, entries, lines.size - 1)
+  history.notes_add_up(lines, entries, lines.size)
+  prove followed.history.reclaimed() == lines[lines.size - 1].total
 }
