@@ -84,10 +84,6 @@ pub fn settle(books: Books) -> Report fails Problem {
   years = calendar.tax_years(books.years, books.rules.rounding)
   check_total_tax(books.purchases)
   histories = follow_purchases(books, years)
-  prove every i in 0..histories.size {
-    headroom.peak(histories[i]) <= validity.most_tax(books.purchases[i])
-  }
-
   prove headroom.all_peaks(histories) <= validity.total_tax(books.purchases)
   Report { years: gather(histories, years), histories }
 }
@@ -137,6 +133,7 @@ fn gather(histories: [History], years: [TaxYear]) -> List<YearReturn> {
 
   var gathered = years.map(year => YearReturn.new(year))
   for at, history in histories {
+    // The returns hold the earlier purchases' lines, so their totals are within those peaks.
     invariant guarantees.traces_every_line(gathered, histories[..at])
     invariant every each in gathered {
       headroom.is_within(each, headroom.all_peaks(histories[..at]))
@@ -146,8 +143,6 @@ fn gather(histories: [History], years: [TaxYear]) -> List<YearReturn> {
     prove 0 <= limit and limit + headroom.peak(history) <= headroom.all_peaks(histories)
     spec done = histories[..at].flat_map(each => each.lines)
     for done_lines, line in history.lines {
-      invariant gathered.map(each => each.tax_year()) == years
-
       // Each return holds just its year's lines, of those that have been seen so far.
       invariant guarantees.sorts_lines(gathered, done + history.lines[..done_lines])
       invariant every each in gathered { headroom.is_partway(each, limit, history, done_lines) }

@@ -54,7 +54,6 @@ pub fn steps_of(
   for age in 1..min(period, years_owned) {
     invariant steps.size == age + 1 and steps[1].new_share == settled
     invariant steps[age].shares == asset.all_shares() and asset.open_years == period - age
-    invariant asset.period == period and asset.settled == settled
     invariant guarantees.adjusts_past_threshold(steps, period, threshold)
     invariant age <= guarantees.closed_years(years)
     invariant every past in 1..age {

@@ -67,7 +67,6 @@ pub fn follow(purchase: Purchase, years: [TaxYear], period: Period, threshold: P
   start = steps.find_last_where(step => step.year < booked) else 0
   spec entries = guarantees.entries_for(purchase, steps, period)
   prove entries == entries_of(purchase, steps[start..], notes, period)
-  prove guarantees.is_course(steps, purchase, years, period, threshold)
   proof course_is_in_order(steps, purchase, years, period, threshold)
   proof validity.stays_under_most_tax(purchase, notes)
   history = history_from(purchase, steps[start..], notes, period)

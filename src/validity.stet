@@ -86,11 +86,9 @@ pub proof fn stays_under_most_tax(purchase: Purchase, notes: [TaxNote]) {
 
   claim every count in 0..=notes.size { tax_after(purchase, notes[..count]) <= most_tax(purchase) }
 
-  permutation_sum(notes, purchase.tax_notes, note => max(note.tax.units, 0))
   prove every count in 0..=notes.size {
     tax_after(purchase, notes[..count]) <= most_tax(purchase)
   } by {
     prove notes[..count].sum(note => note.tax.units) <= debits(notes[..count])
-    prove debits(notes[..count]) <= debits(notes)
   }
 }

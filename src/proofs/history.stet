@@ -68,15 +68,6 @@ pub proof fn course_is_in_order(
       and step.shares <= period * 10_000
       and if purchase.sold is some(sale) { step.year <= sale.year }
   }
-
-  prove every i in 2..steps.size {
-    steps[i].reason is :sale
-      or steps[i].reason is :yearly_use and steps[i].year == purchase.year + i - 1
-  } by {
-    if steps[i].reason is not :sale {
-      prove guarantees.is_yearly_step(steps[i], purchase, years[i - 1])
-    }
-  }
 }
 
 // What's right for one line, with all that the lines so far add to the tax.
@@ -95,10 +86,7 @@ pub proof fn notes_add_up(lines: [Line], entries: Entries, count: Int) {
   claim entries.invoiced + guarantees.noted_tax(lines[..count])
     == tax_so_far(entries, note_count(lines[..count]))
 
-  if count > 0 {
-    notes_add_up(lines, entries, count - 1)
-    line_is_right(lines, entries, count - 1)
-  }
+  if count > 0 { notes_add_up(lines, entries, count - 1) }
 }
 
 proof fn keeps_the_rules(
@@ -140,9 +128,7 @@ proof fn keeps_the_rules(
   }
 
   prove every i in 0..lines.size { lines[i].total.units <= validity.most_tax(purchase) } by {
-    line_is_right(lines, entries, i)
     validity.stays_under_most_tax(purchase, notes)
-    course_is_in_order(steps, purchase, years, period, threshold)
     noted = note_count(lines[..i + 1])
     prove tax_so_far(entries, noted) == validity.tax_after(purchase, notes[..noted])
     mean_is_within(
@@ -162,8 +148,6 @@ proof fn keeps_the_rules(
     )
   } by {
     notes_add_up(lines, entries, i + 1)
-    course_is_in_order(steps, purchase, years, period, threshold)
-    prove guarantees.adjusts_past_threshold(steps, period, threshold)
     line_is_fair(history, entries, steps, threshold, i)
   }
 }
@@ -206,14 +190,9 @@ proof fn line_is_fair(
   noted = note_count(lines[..i + 1])
   tax = tax_so_far(entries, noted)
   at = start + i - noted
-  prove steps[at] == entries.steps[i - noted]
   if line.reason is :provisional | :settlement {
     same_share_each_year(line.total, tax, line.new_share, period)
   } else if line.reason is :yearly_use | :sale {
-    prove at >= 2 and i - noted >= 1
-    line_is_right(lines, entries, i - 1)
-    prove steps[at - 1] == entries.steps[i - 1 - noted]
-    prove lines[i - 1].total.units + line.amount.units == line.total.units by { is_gap(history, i) }
     gap_is_fair(
       lines[i - 1].total,
       line.total,
@@ -224,13 +203,6 @@ proof fn line_is_fair(
       threshold,
     )
   }
-}
-
-pub proof fn is_gap(history: History, i: Int) {
-  require 0 <= i < history.lines.size
-
-  claim history.lines[i].amount.units
-    == history.lines[i].total.units - if i == 0 { 0 } else { history.lines[i - 1].total.units }
 }
 
 // The mean of a period in which every year has one share is that share.

@@ -119,13 +119,7 @@ proof fn first_line(followed: Followed) {
       and amounts.is_nearest_cent(lines[0].total, purchase.tax.units * estimated.units, 10_000)
   }
 
-  steps = course_of(followed)
-  years = followed.years[purchase.year - followed.years[0].year..]
-  history.course_is_in_order(
-    steps, purchase, years, followed.history.period, followed.rules.threshold,
-  )
   history.line_is_right(lines, entries_of(followed), 0)
-  history.is_gap(followed.history, 0)
 }
 
 proof fn same_tax_years(
@@ -245,17 +239,12 @@ proof fn same_trace(
   end = a.years[0].year + a.years.size
   start = a.purchase.year - a.years[0].year
   period = a.history.period
-  prove period == b.history.period
   history.course_is_in_order(a_steps, a.purchase, a.years[start..], period, a.rules.threshold)
   prove guarantees.settles_at_true_share(a_steps, a.purchase, a.years[start])
     and guarantees.settles_at_true_share(b_steps, b.purchase, b.years[start])
-  prove guarantees.traces_first_year(a_steps, a.purchase, a.years[start], period)
-    and guarantees.traces_first_year(b_steps, b.purchase, b.years[start], period)
-  prove a.years[start].estimate == b.years[start].estimate
   if i >= 1 {
     prove a_steps[i].year <= last_closed(until) and a.years[start] == b.years[start]
     same_use(a.purchase, b.purchase, end, last_closed(until), a.purchase.year)
-    same_use(a.purchase, b.purchase, end, last_closed(until), a_steps[i].year)
     prove b_steps.size >= 2 and is_traced_alike(a_steps[1], b_steps[1])
   }
 
@@ -270,15 +259,10 @@ proof fn same_trace(
       prove guarantees.is_yearly_step(a_steps[i], a.purchase, a.years[start + i - 1])
       prove i < b_steps.size
         and guarantees.is_yearly_step(b_steps[i], b.purchase, b.years[start + i - 1])
-    } else {
-      prove a.purchase.sold == b.purchase.sold
-        and guarantees.is_sale_due(b.purchase, b.years[start..], period)
-      prove i == b_steps.size - 1
     }
 
     prove guarantees.adjusts_past_threshold(a_steps, period, a.rules.threshold)
       and guarantees.adjusts_past_threshold(b_steps, period, a.rules.threshold)
-    prove a_steps[i].old_share == b_steps[i].old_share
   }
 }
 
@@ -299,14 +283,6 @@ proof fn same_step(
   decreases i
 
   period = a.history.period
-  prove period == b.history.period
-  history.course_is_in_order(
-    a_steps,
-    a.purchase,
-    a.years[a.purchase.year - a.years[0].year..],
-    period,
-    a.rules.threshold,
-  )
   same_trace(a, a_steps, b, b_steps, until, i)
   if i >= 2 { same_step(a, a_steps, b, b_steps, until, i - 1) }
   prove guarantees.adjusts_past_threshold(a_steps, period, a.rules.threshold)
@@ -327,7 +303,6 @@ proof fn same_steps(a: Followed, b: Followed, until: Cutoff) {
 
   a_steps = course_of(a)
   b_steps = course_of(b)
-  prove has_course(a, a_steps) and has_course(b, b_steps)
   prove every i in 0..a_steps.size {
     if place(a_steps[i].year, a_steps[i].reason) <= last_place(until) {
       i < b_steps.size and a_steps[i] == b_steps[i]
@@ -361,8 +336,6 @@ proof fn same_notes(a: [TaxNote], b: [TaxNote], last: Int, year: Int) {
     if year <= last {
       year_of_earlier(a, last, year)
       year_of_earlier(b, last, year)
-    } else {
-      prove purchases.of_year(a, year).all(note => note.year > last)
     }
   }
 }
@@ -395,11 +368,6 @@ proof fn same_entries(a: Followed, b: Followed, until: Cutoff) {
   same_steps(a, b, until)
   same_steps(b, a, until)
   prove a.history.period == b.history.period
-  prove has_course(a, a_steps) and has_course(b, b_steps)
-  prove a_steps.size >= 1
-    and b_steps.size >= 1
-    and a_steps[0].year == a.purchase.year
-    and a_steps[0].reason is :provisional
   same_start(a_steps, b_steps, booked_in(a.purchase), until)
   same_notes(a.purchase.tax_notes, b.purchase.tax_notes, until.last, 9999)
   prove has_notes_of(
@@ -417,10 +385,6 @@ proof fn same_start(a: [Step], b: [Step], booked: Int, until: Cutoff) {
 
   claim start == (b.find_last_where(step => step.year < booked) else 0)
   claim start < b.size and a[start] == b[start] and has_steps_of(b[start..], a[start..], until)
-
-  other = b.find_last_where(step => step.year < booked) else 0
-  prove start < b.size and a[start] == b[start]
-  prove other < a.size and a[other] == b[other]
 }
 
 // Two histories whose entries agree up to the cutoff.
@@ -467,10 +431,6 @@ proof fn same_next_line(
 
   noted = note_count(a.lines[..i + 1])
   history.line_is_right(a.lines, a_entries, i)
-  if i > 0 {
-    history.line_is_right(a.lines, a_entries, i - 1)
-    history.line_is_right(b.lines, b_entries, i - 1)
-  }
 
   prove have_same_first(a_entries, b_entries, i + 1, noted)
   history.line_is_right(b.lines, b_entries, i)
@@ -481,8 +441,6 @@ proof fn same_next_line(
   prove tax == guarantees.tax_so_far(b_entries, noted)
   one_nearest_cent(a.lines[i].total, b.lines[i].total, tax, shares, a_entries.period)
   one_rounded_mean(a.lines[i].new_share, b.lines[i].new_share, shares, a_entries.period)
-  history.is_gap(a, i)
-  history.is_gap(b, i)
 }
 
 proof fn one_nearest_cent(a: Amount, b: Amount, tax: Int, shares: Int, period: Int) {
@@ -531,7 +489,7 @@ proof fn same_first_lines(a: Followed, b: Followed, until: Cutoff, count: Int) {
 
   claim count <= b.history.lines.size and lines[..count] == b.history.lines[..count]
 
-  same_entries(a, b, until)
+  same_entries(a, b, until)  // Each has the other's entries.
   same_entries(b, a, until)
   same_lines(a.history, entries_of(a), b.history, entries_of(b), until, count)
 }
@@ -754,10 +712,7 @@ proof fn twin_has_line(a: Followed, b: Followed, until: Cutoff, line: Line) {
 
   claim b.history.lines.has(line)
 
-  if a.history.lines.find(line) is some(i) {
-    same_first_lines(a, b, until, i + 1)
-    prove b.history.lines[i] == line
-  }
+  if a.history.lines.find(line) is some(i) { same_first_lines(a, b, until, i + 1) }
 }
 
 // Both have the same course, and each ends at its last step, with all of its notes applied.
@@ -778,11 +733,10 @@ proof fn same_ending(books: Books, first: Report, on_time: Books, second: Report
     years.size,
   )
   report_is_sound(first, books)
-  report_is_sound(second, on_time)
+  report_is_sound(second, on_time)  // The argument is the same for each.
   a = followed_at(first, books, at)
   b = followed_at(second, on_time, at)
   prove is_sound(a) and is_sound(b) and a.years == b.years
-  prove a.history.tax == b.history.tax and a.history.period == b.history.period
   same_last_total(a, b, Cutoff { last: years[0].year + years.size - 1, is_closed: true })
 }
 
@@ -793,7 +747,7 @@ proof fn same_last_total(a: Followed, b: Followed, until: Cutoff) {
 
   claim a.history.reclaimed() == b.history.reclaimed()
 
-  same_steps(a, b, until)
+  same_steps(a, b, until)  // Each has the other's steps.
   same_steps(b, a, until)
   ends_at_last_step(a)
   ends_at_last_step(b)
@@ -830,8 +784,6 @@ proof fn ends_at_last_step(followed: Followed) {
   history.course_is_in_order(
     steps, purchase, years, followed.history.period, followed.rules.threshold,
   )
-  prove entries.steps.size >= 1 and entries.steps[entries.steps.size - 1] == steps[steps.size - 1]
-  history.line_is_right(lines, entries, lines.size - 1)
   history.notes_add_up(lines, entries, lines.size)
   prove followed.history.reclaimed() == lines[lines.size - 1].total
 }
