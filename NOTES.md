@@ -1,7 +1,7 @@
 # Notes
 
 ## Open questions
-None. TICKET.md settled the nine that were here, and the first lines of "Other rules" have the answers.
+None. The owner has settled the nine that were here, as "Other rules" and README.md now say.
 
 ## Rules that must always hold
 1. After every line, we've reclaimed between zero and the purchase's tax, after its notes so far.
@@ -27,15 +27,6 @@ None. TICKET.md settled the nine that were here, and the first lines of "Other r
 - Ids, kinds and notes' references are compared exactly, so "van", "Van" and "van " are three purchases.
 - One set of rules covers all the books' years, so changing the threshold, the rounding or a period
   restates the settled ones, with no warning. A new period can be given as a new kind of asset.
-- A backdated change of use or sale restates the returns from its year on, with no warning. So does a
-  backdated purchase without `booked`.
-- A purchase's standing share is the mean of the shares at which the years of its period stand so far.
-  Its running total is always the tax, after the notes so far, times that exact share.
-- Notes apply by year, and then as listed. Each has one line, even if it's for 0.00, and changes the tax
-  and no share. No threshold applies, and it counts after the period and after a sale.
-- A late invoice has no line before its booked year. There, one line claims all that would have stood
-  reclaimed at the end of the year before, and it then goes on as usual.
-- Within a year, a purchase's lines run: provisional or late invoice, notes, settlement or yearly use, sale.
 - A year's heading gives only its correction. Its amendments are apart from that, so a year that's
   headed "nothing to repay or claim" may still have some.
 - A purchase's heading gives its tax after all its notes.

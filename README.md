@@ -1,8 +1,9 @@
 # Reclaimed Tax Revisited
 A business with both taxable and exempt sales may reclaim only part of the value-added tax on its
 purchases, and has to estimate that part during the year. This library settles each year's true
-share, and then follows buildings and equipment through years of changing use and their sale. It
-returns each year's repayment or extra claim, traced to purchases. A small command drives it.
+share, and then follows buildings and equipment through years of changing use and their sale. Credit
+notes, debit notes and late invoices count in the year that they arrive. It returns each year's
+repayment or extra claim, traced to purchases. A small command drives it.
 
 ## The command
     stet build src/reclaim/main.stet -o tmp/reclaim
@@ -26,8 +27,8 @@ is 1 if the books are refused or lack what you asked for, 2 for a wrong option o
 be read, and 3 if output was lost. If its reader stops early, as `head` does, SIGPIPE ends it (141).
 
 ## The books
-[examples/wholesaler.json](examples/wholesaler.json) has every field. Amounts and percentages have up
-to two decimal places.
+[examples/wholesaler.json](examples/wholesaler.json) has every field but the last two. Amounts and
+percentages have up to two decimal places.
 
 | Field | Meaning |
 |-|-|
@@ -42,6 +43,8 @@ to two decimal places.
 | `….asset` | Its kind, if it's a long-lived asset |
 | `….use_changes` | Each `year` in which its `use` changed |
 | `….sold` | The `year` of an asset's sale, and its `treatment`, `taxable` or `exempt` |
+| `….booked` | The year in which its invoice reached the books. If that's after its `year`, it's a late invoice |
+| `….tax_notes` | Each note's `ref`, `year` and `tax`, which is negative for a credit note and positive for a debit note |
 
 ## How it's worked out
 1. **Provisional.** A purchase reclaims its use's share of its tax, with the estimate for mixed use.
@@ -52,6 +55,36 @@ to two decimal places.
    are adjusted in the same way, all at once, in the year of the sale.
 
 Countries differ in the details, so check the choices in [NOTES.md](NOTES.md) against yours.
+
+## Notes and late invoices
+Give the example's forklift `"tax_notes": [{"ref": "CN-1", "year": 2026, "tax": -1000}]`, and 2024 and
+2025 stay as they were, while 2026 becomes:
+
+    2026: repay 5,400.00
+    Claimed 0.00 during the year, on an estimate of 55%. The true share is 78%.
+    Notes and late invoices: -670.00.
+    year  purchase   reason              from    to     amount       total
+    2026  forklift   credit note           0%   67%    -670.00    3,350.00  tax -1,000.00, ref CN-1
+    2026  forklift   yearly use           70%   78%       0.00    3,350.00
+    2026  forklift   sale, 2 years left   70%  100%     600.00    3,950.00
+    2026  warehouse  yearly use           90%   60%  -6,000.00  174,000.00
+
+The -670.00 is the return's third total, `amendments`. It's owed on top of the heading's 5,400.00.
+
+- **The standing share** is the mean of the shares at which the years of a purchase's period stand so
+  far. Here those are 70, 55, 70, 70 and 70. A running total is always the tax, after the notes so
+  far, times that exact share, which is printed to the nearest hundredth.
+- **A note** has one line, even if it's for 0.00. It changes the tax and no share, so later lines use
+  the changed tax. No threshold applies, and it counts after the period and after a sale. Notes apply
+  by year, and then as listed. In JSON, only their lines have a `ref` and a `tax`.
+- **A late invoice** has no line before its booked year. There, one line claims all that would have
+  stood reclaimed at the end of the year before, and it then goes on as usual.
+- Within a year, a purchase's lines run: provisional or late invoice, notes, settlement or yearly use,
+  sale. Notes and late invoices have their lines in an open year too.
+
+**A backdated change of use or sale still restates returns, and so does a backdated purchase without
+`booked`.** There's no warning, since the library can't tell which returns you've filed. For the same
+reason, date a note or a booking in the year that it reached you, since it changes that year's return.
 
 ## The library
 In your own Stet project, run `stet add THIS_FOLDER acme/reclaim`, with any scope in place of `acme`,
@@ -64,31 +97,39 @@ state. [examples/van.stet](examples/van.stet) is a short program that calls it.
 ## What's proved
 **Which books are accepted** (src/validity.stet has the exact statement):
 - `settle` returns a report for all good books, and refuses all others. Good books have their years
-  in order, with a first estimate and only the last one open, and none of the mistaken purchases that
-  NOTES.md lists. Their tax adds up to no more than an amount can hold.
+  in order, with a first estimate and only the last one open, and none of the mistaken purchases or
+  notes that NOTES.md lists. Their tax and debit notes add up to no more than an amount can hold.
 - It always ends and never panics, so no total overflows.
 
 **Every report** (src/guarantees.stet):
-- A purchase's lines are in date order, and after each one, the total reclaimed is between zero and
-  the tax paid on it.
-- Each true share is the ratio of that year's sales, rounded by the supplied rule. Each purchase is
-  claimed on the estimate and, once its year is closed, settled at the true share, to the nearest cent.
-- No line is dated outside its purchase's adjustment period, or after its sale.
-- Each later closed year of the period, up to any sale, has one line. An adjustment is for nothing
-  unless the change passes the threshold, and then it's less than a cent from the formula above.
+- A purchase's lines are in date order, and in the order above within a year. After each one, the
+  total reclaimed is between zero and the tax after the notes so far.
+- Each true share is the ratio of that year's sales, rounded by the supplied rule. Each purchase that's
+  on time is claimed on the estimate and, once its year is closed, settled at the true share, to the
+  nearest cent.
+- No line is dated before its purchase's booked year. None but a note's or a late invoice's is dated
+  outside its adjustment period, or after its sale.
+- Each later closed year of the period, from the booked year up to any sale, has one line for its use.
+  An adjustment is for nothing unless the change passes the threshold, and then it's less than a cent
+  from the formula above, with the tax after the notes so far.
 - Once its year is closed, a sale has exactly one line for all the period's remaining years, if there
-  are any. That's the asset's last line.
+  are any, unless a late invoice's line already counts it. Only notes can follow it.
+- Each note has exactly one line, with its reference and tax, by year and then as listed. A late
+  invoice has one line for all that came before its booked year.
 - Every line shows the right purchase, year, reason, old and new shares, and years covered.
-- Rounding never drifts. Each running total is the exact sum of the formula over the purchase's lines
-  so far, to the nearest cent.
-- Each year's return has exactly that year's lines, and its totals are their sums. `return_for` and
-  `history_of` find the one that's asked for, if it's there.
+- Rounding never drifts. Each running total is the tax after the notes so far, times the exact standing
+  share, to the nearest cent.
+- Each year's return has exactly that year's lines, and its three totals are their sums. `return_for`
+  and `history_of` find the one that's asked for, if it's there.
 
 **From one run to the next** (src/stability.stet), if both sets of books are accepted:
-- Entering later years, purchases, changes of use and sales leaves every earlier return as it was.
-- Closing a year keeps each of its provisional lines, even if late invoices are added with its sales.
+- Entering later years, purchases, changes of use, sales, notes and late invoices leaves every earlier
+  return as it was.
+- Closing a year keeps each of its provisional lines, and each line of a note or a late invoice, even
+  if more invoices are added with its sales.
+- A purchase's last total is what it would be, had the corrected tax been entered on time.
 
-Those two take it that you leave the country's rules and the earlier entries as they were. The library
+Those take it that you leave the country's rules and the earlier entries as they were. The library
 keeps no state, so it can't tell if you don't.
 
 The proofs stop at the library's edge, from a `Books` to a `Report`. They assume that memory doesn't
@@ -96,10 +137,11 @@ run out, and they say that the program follows NOTES.md, not that NOTES.md suits
 
 **Only tested:** which mistake a refusal names, and its words; reading and writing JSON; and all that
 the command prints, with its options and exit codes. Generated books are also compared with a plain
-model, field by field, and a script checks the JSON for 100,000 purchases and for the longest period.
-Another adds the library to a new project, and calls it from there.
+model, field by field, and a script checks the JSON for 100,000 purchases, for the longest period and
+for 200,000 notes on one purchase. Another adds the library to a new project, and calls it from there.
 
-**Checked at run time:** the ranges of numbers, and that no purchase's id or kind is blank, as they're
-read or as a caller builds them.
+**Checked at run time:** the ranges of numbers, and that no purchase's id or kind and no note's
+reference is blank, as they're read or as a caller builds them.
 
-A million purchases over 30 years took under 3 seconds, and up to 1.4 GB of memory.
+A million purchases over 30 years took about 3 seconds, and up to 1.6 GB of memory. With notes on a
+third of them, they took under 5 seconds and up to 1.9 GB.
