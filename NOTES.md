@@ -1,7 +1,9 @@
 # Notes
 
 ## Open questions
-None. The owner has settled the nine that were here, as "Other rules" and README.md now say.
+1. Should a note or a late invoice that follows a capped sale show the cap? Rules 8 and 9 make its
+   amount keep to the cap. But the ticket gives `uncapped` only to a sale's line, so this line shows
+   the standing share as before, and nothing on it says why its total is less than the tax at that share.
 
 ## Rules that must always hold
 1. After every line, we've reclaimed between zero and the purchase's tax, after its notes so far.
@@ -9,13 +11,17 @@ None. The owner has settled the nine that were here, as "Other rules" and README
    A late invoice gets that in the year in which it's booked.
 3. An asset is adjusted only within its adjustment period. A note or a late invoice isn't an
    adjustment, here or in rules 4 and 5.
-4. An asset is adjusted only when the change passes the threshold, and then by that year's part of it.
+4. An asset is adjusted only when the change passes the threshold, and then by that year's part of it,
+   unless rule 9 lowers that.
 5. A sale settles all of an asset's remaining years once, and nothing is adjusted after it.
 6. A year's provisional claims, amendments and correction are each exactly the sum of their own lines,
    and each line names a purchase.
 7. Entering a later year, a note or a late invoice never changes an earlier year's return. Closing a
    year never changes its provisional claims, or the lines of its notes and late invoices.
 8. A purchase's last total is, to the cent, what it would be had the corrected tax been entered on time.
+9. A sale never brings an extra claim of more than the tax charged on it, if that's given. That holds
+   for its own line, and for a note or a late invoice that comes after it.
+10. Books without `tax_charged` print exactly as they did before there was a cap.
 
 ## Other rules
 - The threshold applies to a sale too. One that doesn't pass it closes the remaining years, for nothing.
@@ -39,7 +45,15 @@ None. The owner has settled the nine that were here, as "Other rules" and README
 - An open year has only provisional claims, notes and late invoices. Its sales of assets and changes of
   use wait until it closes.
 - A sale or a change of use after an asset's period is accepted, and has no effect.
-- A taxable sale's extra claim isn't capped at the tax charged on that sale, as it is in some countries.
+- A taxable sale's line is for its usual amount, or for its `tax_charged` if that's less. The threshold
+  goes first, and the yearly use of the sale's own year isn't capped. Without `tax_charged` there's no cap.
+- Only a sale's line that the cap lowered gives what it would have been. One that's exactly at the cap doesn't.
+- A note after a sale works the cap out again on the corrected tax. So a credit note can bring the sale's
+  claim under the cap, and a debit note can bring it up to the cap, but not past it.
+- A late invoice that's booked after its sale's year counts the sale at its capped amount.
+- The cap does nothing while the sale's year is open, or if the period has no years left after it.
+- `tax_charged` may be zero, and no total or limit counts it. It's refused if it's negative, and on any
+  exempt sale, even one that has no line.
 - A year's sales are taken as given, so leave out any that your country excludes, such as sales of assets.
 - Every purchase, change of use and sale has to be in one of the books' years. So the books go back to
   the oldest asset that's still followed.
@@ -52,6 +66,7 @@ None. The owner has settled the nine that were here, as "Other rules" and README
   reference that's blank, or repeated within one purchase.
 - In a table, a note's tax and reference come after the last column, and are never cut short.
 - In a table, an id of over 100 bytes is cut short in its column, and given in full at the row's end.
+  Only a sale's "capped from" comes after it.
 - An invoice's tax and a year's sales can't be negative.
 - Years run from 0 to 9999. All the purchases' tax and debit notes together can be at most
   92,233,720,368,547,758.07, and credit notes make no room under that.
