@@ -71,6 +71,9 @@ fn checked_history(purchase: Purchase, rules: Rules, years: [TaxYear]) -> Histor
   if purchase.sold is some(sale) {
     if purchase.asset is none { fail Mistake.not_an_asset }
     check_event_year(purchase, sale.year, years)
+    if sale.treatment is :exempt and sale.tax_charged is not none {
+      fail Mistake.tax_on_exempt_sale
+    }
   }
 
   booked = purchase.booked_year()

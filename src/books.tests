@@ -80,6 +80,12 @@ test "only an asset is sold, or changes use after its first year" {
   expect histories_of([Purchase { ..purchase, asset: none }]) fails :in_purchase(_, :not_an_asset)
 }
 
+test "an exempt sale has no tax charged, even if it's zero or the period is over" {
+  sold = Sale { year: each(2025, 2027), treatment: :exempt, tax_charged: Amount.units(each(0, 1)) }
+  expect histories_of([Purchase { ..van, sold }]) fails :in_purchase("van", :tax_on_exempt_sale)
+  expect histories_of([Purchase { ..van, sold: Sale { ..sold, treatment: :taxable } }]).size == 1
+}
+
 test "an invoice is booked within the books, and not before its purchase" {
   expect histories_of([Purchase { ..van, booked: 2024 }]) fails :in_purchase(
     "van",

@@ -16,6 +16,7 @@ pub type Mistake =
   | used_after_sale(Year)
   | two_uses(Year)
   | not_an_asset
+  | tax_on_exempt_sale
   | booked_early(Year)
   | in_note(ref: Text, NoteMistake)
 
@@ -50,6 +51,7 @@ pub Mistake is Shown {
       :used_after_sale(year) => "it changes use in {year}, after it was sold"
       :two_uses(year) => "it has two changes of use in {year}"
       :not_an_asset => "only an asset can be sold, or change use in a later year"
+      :tax_on_exempt_sale => "its sale is exempt, so it can't have tax charged"
       :booked_early(year) => "it's booked in {year}, before it was bought"
       :in_note(ref, mistake) => "note \"{ref}\": {mistake}"
     }

@@ -28,7 +28,11 @@ pub data TaxNote { ref: Name, year: Year, tax: Money }
 pub data UseChange { year: Year, use: Use }
 
 // An asset's sale. It counts as that kind of use in every year of the period after this one.
-pub data Sale { year: Year, treatment: Treatment }
+pub data Sale {
+  year: Year,
+  treatment: Treatment,
+  tax_charged: Amount? = none,  // to the buyer of a taxable sale, whose extra claim it caps
+}
 
 pub table Treatment | share: Percent {
   taxable           | 100

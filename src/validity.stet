@@ -52,6 +52,7 @@ pub spec fn is_good_purchase(
   first_year <= purchase.year < end
     and (if purchase.asset is some(kind) { rules.periods.has(kind) } else { purchase.sold is none })
     and (if purchase.sold is some(sale) { purchase.year <= sale.year < end })
+    and (if purchase.sold is some(sale) { sale.tax_charged is none or sale.treatment is :taxable })
     and has_good_changes(purchase, end)
     and purchase.year <= booked_in(purchase) < end
     and are_good_notes(purchases.applied(purchase.tax_notes), purchase, end)

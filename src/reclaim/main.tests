@@ -355,3 +355,19 @@ test "a note's figure that's left out is refused, and never guessed" {
   message = answer(with_notes("stock", note), false) catch e { "{e}" }
   expect message == "\"purchases[0].tax_notes[0].{name}\": is needed"
 }
+
+// The example, with this tax charged on the forklift's sale.
+fn with_tax_charged(amount: Str, treatment: Str = "taxable") -> Text {
+  example_text()
+    .replace(`"treatment": "taxable"`, "\"treatment\": \"{treatment}\", \"tax_charged\": {amount}")
+}
+
+test "tax charged is refused on an exempt sale, and below zero" with scenarios {
+  exempt = refusal(`purchase "forklift": its sale is exempt, so it can't have tax charged`)
+  with_tool(() => {
+    expect run_command("-", input: with_tax_charged("500", "exempt")) == exempt
+    expect run_command("-", input: with_tax_charged("0", "exempt")) == exempt
+    expect run_command("-", input: with_tax_charged("-1"))
+      == refusal(`"purchases[2].sold.tax_charged": must be at least 0`)
+  })
+}
