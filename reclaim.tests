@@ -72,8 +72,20 @@ test "debit notes count toward the most tax that fits, and credit notes don't" {
 
 fn as_modeled(line: Line) -> ModelLine {
   // This names every field, so that a new one can't be left out of the comparison.
-  Line { purchase, year, reason, old_share, new_share, years: covered, amount, total, ref, tax } =
-    line
+  Line {
+    purchase,
+    year,
+    reason,
+    old_share,
+    new_share,
+    years: covered,
+    amount,
+    total,
+    ref,
+    tax,
+    uncapped,
+  } = line
+
   ModelLine {
     id: purchase,
     year,
@@ -85,6 +97,7 @@ fn as_modeled(line: Line) -> ModelLine {
     total: total.units,
     ref,
     tax: tax?.units,
+    uncapped: uncapped?.units,
   }
 }
 
@@ -167,4 +180,36 @@ test "a purchase ends as it would have, had the corrected tax been entered on ti
   expect settle(books).histories.map(each => (each.tax, each.reclaimed()))
     == settle(Books { ..books, purchases: on_time }).histories
       .map(each => (each.tax, each.reclaimed()))
+}
+
+// The same books, with every taxable sale's tax charged left out or replaced.
+fn all_charged(books: Books, tax_charged: Amount?) -> Books {
+  var changed = copy books
+  for edit purchase in changed.purchases {
+    if edit purchase.sold is some(sale) and sale.treatment is :taxable {
+      sale.tax_charged = tax_charged
+    }
+  }
+
+  changed
+}
+
+test "tax charged adds at most itself to any total, and a cap never adds to one" (plan: Plan) {
+  books = plan.books()
+  for_nothing = settle(all_charged(books, 0)).histories
+  uncapped = settle(all_charged(books, none)).histories
+  for at, history in settle(books).histories {
+    for i, line in history.lines {
+      expect line.total <= uncapped[at].lines[i].total
+      if books.purchases[at].sold?.tax_charged is some(charged) {
+        expect 0 <= line.total - for_nothing[at].lines[i].total <= charged
+      }
+    }
+  }
+}
+
+test "tax charged counts toward no limit" (plan: Plan) {
+  books = plan.books()
+  expect settle(all_charged(books, Amount.units(Int.max_value()))).years
+    == settle(all_charged(books, none)).years
 }

@@ -1,7 +1,7 @@
 // The course of a purchase: the shares at which its years stand as time goes by. It doesn't depend
 // on the purchase's tax.
 import time { Year }
-import ./amounts { Percent }
+import ./amounts { Amount, Percent }
 import ./calendar { TaxYear }
 import ./guarantees
 import ./history { Reason }
@@ -15,8 +15,12 @@ pub data Step {
   old_share: Percent,
   new_share: Percent,
   years: Size,
-  shares: Size,  // the sum of the period's shares afterward, in hundredths of a point
+  shares: Size,      // the sum of the period's shares afterward, in hundredths of a point
+  cap: Cap? = none,  // from a sale on, if its tax charged is given
 }
+
+// What's reclaimed may be at most `tax_charged` more than the shares before the sale would give.
+pub data Cap { tax_charged: Amount, shares_before: Size }
 
 // `years` runs from the year of purchase to the end of the books, which include any sale.
 pub spec fn can_follow(purchase: Purchase, years: [TaxYear]) -> Bool {
@@ -67,8 +71,14 @@ pub fn steps_of(
 
   remaining = asset.open_years
   if purchase.sold is some(sale) and remaining > 0 {
+    cap = sale.tax_charged.map(tax_charged => Cap {
+      tax_charged,
+      shares_before: asset.all_shares(),
+    })
+
     asset.close(remaining, sale.treatment.share, threshold)
-    steps.push(step(sale.year, :sale, settled, sale.treatment.share, remaining, asset.all_shares()))
+    sold = step(sale.year, :sale, settled, sale.treatment.share, remaining, asset.all_shares())
+    steps.push(Step { ..sold, cap })
   }
 
   steps

@@ -5,7 +5,7 @@ import json { Json }
 import time { Year }
 import ./amounts { Amount, Money, Percent, Points, fraction_of, whole }
 import ./calendar { TaxYear }
-import ./course { Step }
+import ./course { Cap, Step }
 import ./guarantees { Entries, is_note, note_count, place, tax_so_far }
 import ./purchases { Name, Purchase, TaxNote }
 import ./spread { Period }
@@ -26,18 +26,20 @@ pub fn Reason.is_amendment(self) -> Bool { self is :late_invoice | :credit_note 
 // `total` is the tax, after the notes so far, at the exact standing share, to the nearest cent, and
 // `amount` is the gap from the total before. So an adjustment is tax × (new_share − old_share) ×
 // years ÷ period, to within a cent, or 0 if it doesn't pass the threshold. A note or a late invoice
-// goes from 0 to the standing share, which is shown to the nearest hundredth.
+// goes from 0 to the standing share, which is shown to the nearest hundredth. From a sale on, the
+// total is less if the sale would otherwise add more to it than its `tax_charged`.
 pub data Line {
   purchase: Name,
   year: Year,
   reason: Reason,
-  old_share: Percent,  // the share that had been reclaimed
-  new_share: Percent,  // the share that the use gives
-  years: Size,         // how many years of the adjustment period it covers
-  amount: Money,       // reclaimed if positive, and repaid if negative
-  total: Amount,       // all that's reclaimed on the purchase, after this line
-  ref: Name? = none,   // only on a note's line
-  tax: Money? = none,  // the note's own tax
+  old_share: Percent,       // the share that had been reclaimed
+  new_share: Percent,       // the share that the use gives
+  years: Size,              // how many years of the adjustment period it covers
+  amount: Money,            // reclaimed if positive, and repaid if negative
+  total: Amount,            // all that's reclaimed on the purchase, after this line
+  ref: Name? = none,        // only on a note's line
+  tax: Money? = none,       // the note's own tax
+  uncapped: Money? = none,  // on a sale's line that its cap lowered, what `amount` would have been
 }
 
 pub Line is Json
@@ -91,9 +93,7 @@ fn history_from(purchase: Purchase, steps: [Step], notes: [TaxNote], period: Per
   history.lines.reserve_exact(steps.size + notes.size)
   booked = purchase.booked_year()
   is_late = booked > purchase.year
-  history.add(
-    if is_late { amendment(booked, :late_invoice, steps[0].shares, period) } else { steps[0] }
-  )
+  history.add(if is_late { amendment(booked, :late_invoice, steps[0], period) } else { steps[0] })
   proof one_more_right([], history.lines, 0, 0, entries)
 
   var reached = 0, noted = 0
@@ -115,7 +115,7 @@ fn history_from(purchase: Purchase, steps: [Step], notes: [TaxNote], period: Per
       and (reached + 1 == steps.size or notes[noted].year <= steps[reached + 1].year)
     if is_note_next {
       prove guarantees.tax_so_far(entries, noted + 1) == history.tax.units + notes[noted].tax.units
-      history.add_note(notes[noted], steps[reached].shares)
+      history.add_note(notes[noted], steps[reached])
       noted += 1
     } else {
       reached += 1
@@ -128,15 +128,15 @@ fn history_from(purchase: Purchase, steps: [Step], notes: [TaxNote], period: Per
   history
 }
 
-// An amendment changes no share. It's shown as going from nothing to the standing share, which is
-// the mean of `shares`, over the whole period.
-fn amendment(year: Year, reason: Reason, shares: Size, period: Period) -> Step {
-  proved require shares <= period * whole
+// An amendment keeps the shares and the cap of the latest step. It's shown as going from nothing to
+// the standing share, which is the mean of those shares, over the whole period.
+fn amendment(year: Year, reason: Reason, latest: Step, period: Period) -> Step {
+  proved require latest.shares <= period * whole
 
-  claim guarantees.is_rounded_mean(result.new_share, shares, period)
+  claim guarantees.is_rounded_mean(result.new_share, latest.shares, period)
 
-  standing = Points.units(shares).div(period, :half_up)
-  Step { year, reason, old_share: 0, new_share: standing, years: period, shares }
+  standing = Points.units(latest.shares).div(period, :half_up)
+  Step { ..latest, year, reason, old_share: 0, new_share: standing, years: period }
 }
 
 // All that's reclaimed on the purchase so far.
@@ -146,14 +146,14 @@ pub fn History.reclaimed(self) -> Amount {
   @lines.last()?.total else 0
 }
 
-inline fn History.add_note(edit self, note: TaxNote, shares: Size) {
+inline fn History.add_note(edit self, note: TaxNote, latest: Step) {
   reason: Reason = if note.tax < 0 { :credit_note } else { :debit_note }
-  @add(amendment(note.year, reason, shares, @period), note)
+  @add(amendment(note.year, reason, latest, @period), note)
 }
 
-// Adds the line that brings what's reclaimed to the tax at the mean of the step's shares. Only
-// totals are ever rounded, and a line is the gap between two of them, so rounding errors can't pile
-// up past zero or the tax paid.
+// Adds the line that brings what's reclaimed to the tax at the mean of the step's shares, or to its
+// cap. Only totals are ever rounded, and a line is the gap between two of them, so rounding errors
+// can't pile up past zero or the tax paid.
 fn History.add(edit self, step: Step, note: TaxNote? = none) {
   proved require step.shares <= @period * whole
     and 0 <= @tax.units + (note?.tax.units else 0) <= Int.max_value()
@@ -164,10 +164,12 @@ fn History.add(edit self, step: Step, note: TaxNote? = none) {
 
   claim guarantees.is_mean_share(@lines[@lines.size - 1].total, @tax.units, step.shares, @period)
 
-  Step { year, reason, old_share, new_share, years, shares } = step
+  Step { year, reason, old_share, new_share, years, shares, cap } = step
   tax: Amount = @tax + (note?.tax else 0)
-  total = fraction_of(tax, shares, @period * whole)
+  in_full = fraction_of(tax, shares, @period * whole)
+  total = if cap is some(limit) { capped(in_full, limit, tax, @period) } else { in_full }
   amount = total - @reclaimed()
+  uncapped: Money? = if reason is :sale and total < in_full { in_full - @reclaimed() } else { none }
   @tax = tax
   @lines.push(Line {
     purchase: @purchase,
@@ -180,5 +182,13 @@ fn History.add(edit self, step: Step, note: TaxNote? = none) {
     total,
     ref: note?.ref,
     tax: note?.tax,
+    uncapped,
   })
+}
+
+// The sale's part of a total is worked out from the tax so far, and not kept from the sale's line,
+// so that a later note ends where the corrected tax would have.
+fn capped(in_full: Amount, cap: Cap, tax: Amount, period: Period) -> Amount {
+  before_sale = fraction_of(tax, cap.shares_before, period * whole)
+  before_sale + min(in_full - before_sale, cap.tax_charged)
 }

@@ -151,3 +151,58 @@ test "a note has a line even if it's for nothing, whatever the threshold, and af
   expect amounts_of(van_noted(2026, -1), years_with([80, 0, 0]), threshold: 100)
     == "800.00 0.00 -0.80"
 }
+
+fn van_capped(year: Year, tax_charged: Amount) -> Purchase {
+  Purchase { ..van, sold: Sale { year, treatment: :taxable, tax_charged } }
+}
+
+test "a sale claims at most the tax charged, and only then says what it would have been" {
+  (charged, amount, uncapped): (Amount, Money, Money?) = each(
+    (0, 0, 120),
+    (119.99, 119.99, 120),
+    (120, 120, none),
+    (Amount.units(Int.max_value()), 120, none),
+  )
+
+  lines = follow(van_capped(2025, charged), years_with([80, 100]), 5, 10).lines
+  expect lines.map(line => line.amount) == [800, 0, 40, amount]
+  expect lines.map(line => line.uncapped) == [none, none, none, uncapped]
+}
+
+test "a cap leaves the settlement of the sale's year alone" {
+  expect amounts_of(van_capped(2024, 1), years_with([85]), period: 5) == "800.00 50.00 1.00"
+}
+
+test "a cap does nothing to a sale that has no years to settle" {
+  expect amounts_of(van_capped(each(2025, 2026), 0), years_with([50, 100, 100]), period: 2)
+    == "800.00 -300.00 250.00"
+}
+
+// The van stands at 80% before its sale, which would add 12% of its tax.
+fn capped_and_noted(charged: Amount, year: Year, tax: Money) -> Text {
+  noted = Purchase { ..van_noted(year, tax), sold: van_capped(2025, charged).sold }
+  amounts_of(noted, years_with([80, 80, none]), period: 5)
+}
+
+test "a note in the year of a sale comes before the cap" {
+  expect capped_and_noted(100, 2025, -500) == "800.00 0.00 -400.00 0.00 60.00"
+  expect capped_and_noted(150, 2025, 1000) == "800.00 0.00 800.00 0.00 150.00"
+}
+
+test "a credit note after a capped sale repays only the part of its claim that's lost" {
+  expect capped_and_noted(100, 2026, -100) == "800.00 0.00 0.00 100.00 -80.00"
+  expect capped_and_noted(100, 2026, -500) == "800.00 0.00 0.00 100.00 -440.00"
+  expect capped_and_noted(100, 2026, -1000) == "800.00 0.00 0.00 100.00 -900.00"
+}
+
+test "a debit note after a sale can't take its claim past the cap" {
+  expect capped_and_noted(100, 2026, 1000) == "800.00 0.00 0.00 100.00 800.00"
+  expect capped_and_noted(150, 2026, 1000) == "800.00 0.00 0.00 120.00 830.00"
+}
+
+test "a late invoice counts an earlier sale at its cap" {
+  years = years_with([80, 80, none])
+  sold = van_capped(2025, 100)
+  expect amounts_of(Purchase { ..sold, booked: 2025 }, years, period: 5) == "800.00 0.00 100.00"
+  expect amounts_of(Purchase { ..sold, booked: 2026 }, years, period: 5) == "900.00"
+}

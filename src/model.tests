@@ -18,6 +18,7 @@ pub data ModelLine {
   total: Int,
   ref: Text?,
   tax: Int?,
+  uncapped: Int?,
 }
 
 // A purchase's lines, each found by working out its total before and after it.
@@ -26,8 +27,20 @@ pub fn lines_of(purchase: Purchase, books: Books) -> List<ModelLine> {
   for stage in with_notes(as_booked(stages(purchase, books), purchase), purchase, books) {
     Stage { year, reason, from, to, years, shares, note } = stage
     tax += note?.tax else 0
-    total = mean_share_of(tax, shares)
-    cents = total - reclaimed
+    usual = mean_share_of(tax, shares) - reclaimed
+    var cents = usual, uncapped: Int? = none
+    if purchase.sold is some(sale) and sale.tax_charged is some(charged) {
+      if reason == "sale" and usual > charged.units {
+        cents = charged.units
+        uncapped = usual
+      } else if year > sale.year {
+        // It stands where it would have, had this tax been entered on time.
+        on_time = Purchase { ..purchase, tax, booked: none, tax_notes: [] }
+        cents = lines_of(on_time, books).sum(line => line.cents) - reclaimed
+      }
+    }
+
+    total = reclaimed + cents
     lines.push(ModelLine {
       id: purchase.id,
       year,
@@ -39,6 +52,7 @@ pub fn lines_of(purchase: Purchase, books: Books) -> List<ModelLine> {
       total,
       ref: note?.ref,
       tax: note?.tax.units,
+      uncapped,
     })
 
     reclaimed = total
@@ -206,6 +220,7 @@ pub data PlannedPurchase {
   period: ShortPeriod?,
   uses: [Use?; 8],
   sold: (Offset, Treatment)?,
+  charged_cents: u32?,  // if it's sold with tax
   booking_delay: Offset?,
   notes: [PlannedNote?; 6],
 }
@@ -242,7 +257,9 @@ fn PlannedPurchase.purchase(self, id: Str) -> Purchase {
     last_used = 7
     if @sold is some((delay, treatment)) {
       last_used = @bought + delay % (8 - @bought)
-      purchase.sold = Sale { year: 2020 + last_used, treatment }
+      charged = if treatment is :taxable { @charged_cents } else { none }
+      tax_charged = charged.map(cents => Amount.units(cents))
+      purchase.sold = Sale { year: 2020 + last_used, treatment, tax_charged }
     }
   }
 
