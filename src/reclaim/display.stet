@@ -33,7 +33,7 @@ fn amendments(year: YearReturn) -> Text {
 }
 
 // Every row is padded to the widest id, so a longer one is cut short in its column, and given in
-// full at the end of its own row. This counts bytes, since a control character has no width until
+// full after its own row's columns. This counts bytes, since a control character has no width until
 // the table replaces it.
 const max_id_bytes = 100
 
@@ -53,13 +53,14 @@ fn line_table(lines: [Line]) -> Text {
       money(line.total),
     ]
 
-    // These share the last cell, which is never padded, so neither can widen another row.
+    // These share the last cell, which is never padded, so none can widen another row.
     var ending = List<Text>()
     if line.ref is some(ref) and line.tax is some(tax) {
       ending.push("tax {money(tax)}, ref {ref}")
     }
 
     if is_long { ending.push(line.purchase) }
+    if line.uncapped is some(uncapped) { ending.push("capped from {money(uncapped)}") }
     if not ending.is_empty() { row.push(ending.join("  ")) }
     rows.push(row)
   }

@@ -371,3 +371,91 @@ test "tax charged is refused on an exempt sale, and below zero" with scenarios {
       == refusal(`"purchases[2].sold.tax_charged": must be at least 0`)
   })
 }
+
+test "a capped sale's line says what it would have been" {
+  input = with_tax_charged("500")
+  expect changed_years(input) == [2026]
+  expect answer(input, false, year: 2026) == """
+    2026: repay 5,500.00
+    Claimed 0.00 during the year, on an estimate of 55%. The true share is 78%.
+    year  purchase   reason              from    to     amount       total
+    2026  forklift   yearly use           70%   78%       0.00    4,020.00
+    2026  forklift   sale, 2 years left   70%  100%     500.00    4,520.00  capped from 720.00
+    2026  warehouse  yearly use           90%   60%  -6,000.00  174,000.00
+
+    """
+  expect answer(input, false, purchase: "forklift")
+    .starts_with("forklift: reclaimed 4,520.00 of 6,000.00\n")
+  expect answer(input, true)
+    == answer(example, true)
+      .replace(
+        `"amount":720.00,"total":4740.00`,
+        `"amount":500.00,"total":4520.00,"uncapped":720.00`,
+      )
+      .replace(`"correction":-5280.00`, `"correction":-5500.00`)
+}
+
+test "a sale that's at or under its cap prints as if it had none" {
+  as_json = each(false, true)
+  expect answer(with_tax_charged(each("720", "2000")), as_json) == answer(example, as_json)
+}
+
+test "a cap may lower a sale by a cent, or to nothing" {
+  (charged, heading, figures) = each(
+    ("719.99", "2026: repay 5,280.01\n", "719.99 4,739.99"),
+    ("0", "2026: repay 6,000.00\n", "0.00 4,020.00"),
+  )
+
+  input = with_tax_charged(charged)
+  expect answer(input, false, year: 2026).starts_with(heading)
+  expect rows_of(input, "forklift")[4..]
+    == ["2026 forklift sale, 2 years left 70% 100% {figures} capped from 720.00"]
+}
+
+test "a cap leaves the yearly use of the sale's year alone" {
+  input = with_tax_charged("100")
+    .replace(`"sold"`, `"use_changes": [{"year": 2026, "use": "taxable"}], "sold"`)
+  expect answer(input, false, year: 2026).starts_with("2026: repay 5,540.00\n")
+  expect rows_of(input, "forklift")[3..] == [
+    "2026 forklift yearly use 70% 100% 360.00 4,380.00",
+    "2026 forklift sale, 2 years left 70% 100% 100.00 4,480.00 capped from 720.00",
+  ]
+}
+
+test "a sale that doesn't pass the threshold isn't capped" {
+  as_json = each(false, true)
+  input = with_tax_charged("500").replace(`"threshold": 10`, `"threshold": 30`)
+  expect answer(input, as_json) == answer(input.replace(`, "tax_charged": 500`, ""), as_json)
+  expect rows_of(input, "forklift")[4..]
+    == ["2026 forklift sale, 2 years left 70% 100% 0.00 4,200.00"]
+}
+
+test "a cap waits until the sale's year is closed" {
+  open = with_tax_charged("100").replace(`2026, "treatment"`, `2027, "treatment"`)
+  expect rows_of(open, "forklift")[3..] == ["2026 forklift yearly use 70% 78% 0.00 4,020.00"]
+
+  closed =
+    open.replace(`{"year": 2027}`, `{"year": 2027, "sales": {"taxable": 780000, "exempt": 220000}}`)
+
+  expect answer(closed, false, year: 2027).starts_with("2027: repay 5,900.00\n")
+  expect rows_of(closed, "forklift")[4..] == [
+    "2027 forklift yearly use 70% 78% 0.00 4,020.00",
+    "2027 forklift sale, 1 year left 70% 100% 100.00 4,120.00 capped from 360.00",
+  ]
+}
+
+test "a note after a capped sale keeps to the cap, and isn't shown as capped" {
+  input = with_tax_charged("500")
+    .replace(`"sold"`, `"tax_notes": [{"ref": "CN-1", "year": 2027, "tax": -1000}], "sold"`)
+  expect rows_of(input, "forklift")[4..] == [
+    "2026 forklift sale, 2 years left 70% 100% 500.00 4,520.00 capped from 720.00",
+    "2027 forklift credit note 0% 79% -670.00 3,850.00 tax -1,000.00, ref CN-1",
+  ]
+  expect not answer(input, true, year: 2027).contains("uncapped")
+}
+
+test "a capped sale's row ends with that, even after a long id" {
+  id = "x".repeat(101)
+  expect answer(with_tax_charged("500").replace("forklift", id), false, purchase: id)
+    .ends_with("500.00  4,520.00  {id}  capped from 720.00\n")
+}
