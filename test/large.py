@@ -52,6 +52,8 @@ def many_purchases(count):
             purchase["asset"] = rng.choice(["equipment", "building"])
             purchase["use_changes"] = [{"year": rng.randint(year, last), "use": some_use()}]
             purchase["sold"] = {"year": last, "treatment": rng.choice(["taxable", "exempt"])}
+            if purchase["sold"]["treatment"] == "taxable" and number % 40 != 0:
+                purchase["sold"]["tax_charged"] = rng.randint(0, purchase["tax"] // 4)
         if number % 7 == 0:
             purchase["booked"] = rng.randint(year, 2029)
         if number % 3 == 0:
@@ -81,6 +83,14 @@ def most_notes():
     return {"rules": RULES, "years": years_from(0, 9999), "purchases": [monument]}
 
 
+def most_notes_after_a_cap():
+    """The same notes, on a monument that's sold with a cap soon after it's booked."""
+    books = most_notes()
+    books["purchases"][0]["use"] = {"measured": 50}
+    books["purchases"][0]["sold"] = {"year": 5001, "treatment": "taxable", "tax_charged": 10**15}
+    return books
+
+
 def change_of_shares(line):
     """What a line adds to the sum of the period's shares, from nothing but its own trace."""
     change = line["new_share"] - line["old_share"]
@@ -91,6 +101,11 @@ def change_of_shares(line):
 
 def is_nearest(rounded, numerator, divisor):
     return -divisor < 2 * (rounded * divisor - numerator) <= divisor
+
+
+def share_of(tax, shares, period):
+    divisor = period * 10_000
+    return (2 * tax * shares + divisor) // (2 * divisor)
 
 
 def returns_of(books):
@@ -117,11 +132,15 @@ def corrected_tax(purchase):
 
 
 def check_lines(books, missed, real_books):
-    """Returns each purchase's last total, and its shares at the end of the year before it's really booked."""
+    """Returns each purchase's last total, and its shares at the end of the year before it's really booked.
+
+    `shares` is the sum of a period's shares, and `unsold` is that sum without the sale.
+    """
     purchases = {purchase["id"]: purchase for purchase in books["purchases"]}
     booked = {each["id"]: each.get("booked", each["year"]) for each in real_books["purchases"]}
     tax = {name: 100 * purchase["tax"] for name, purchase in purchases.items()}
     reclaimed, shares, before_booking, sold, notes = Counter(), Counter(), {}, set(), {}
+    unsold = Counter()
     for year in returns_of(books):
         for total, reasons in TOTALS.items():
             assert year[total] == sum(l["amount"] for l in year["lines"] if l["reason"] in reasons)
@@ -132,23 +151,34 @@ def check_lines(books, missed, real_books):
             assert year["year"] >= (purchase.get("booked") or purchase["year"]), line
             if reason in TOTALS["amendments"]:
                 if reason == "late_invoice":
-                    shares[name] = missed[name]
+                    shares[name], unsold[name] = missed[name]
                 else:
                     tax[name] += line["tax"]
                     notes.setdefault(name, []).append((line["year"], line["ref"], line["tax"]))
                 assert is_nearest(line["new_share"], shares[name], period), line
             else:
                 shares[name] += change_of_shares(line)
+                if reason != "sale":
+                    unsold[name] = shares[name]
                 assert 0 <= year["year"] - purchase["year"] < period, line
                 assert name not in sold, line
             reclaimed[name] += line["amount"]
             assert line["total"] == reclaimed[name], line
-            assert is_nearest(line["total"], tax[name] * shares[name], period * 10_000), line
+            expected = in_full = share_of(tax[name], shares[name], period)
+            charged = purchase.get("sold", {}).get("tax_charged")
+            if charged is not None:
+                expected = min(in_full, share_of(tax[name], unsold[name], period) + 100 * charged)
+                assert reason != "sale" or line["amount"] <= 100 * charged, line
+            assert line["total"] == expected, line
+            if reason == "sale" and expected < in_full:
+                assert line["uncapped"] == line["amount"] + in_full - expected, line
+            else:
+                assert "uncapped" not in line, line
             assert 0 <= reclaimed[name] <= tax[name], line
             if reason == "sale":
                 sold.add(name)
             if year["year"] < booked[name]:
-                before_booking[name] = shares[name]
+                before_booking[name] = shares[name], unsold[name]
     assert reclaimed.keys() == purchases.keys()
     for name, purchase in purchases.items():
         listed = [(note["year"], note["ref"], 100 * note["tax"]) for note in purchase.get("tax_notes", [])]
@@ -159,3 +189,4 @@ def check_lines(books, missed, real_books):
 check(many_purchases(int(sys.argv[1]) if len(sys.argv) > 1 else 100_000))
 check(longest_life())
 check(most_notes())
+check(most_notes_after_a_cap())
