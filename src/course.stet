@@ -45,6 +45,7 @@ pub fn steps_of(
   claim guarantees.adjusts_past_threshold(result, period, threshold)
   claim guarantees.revisits_each_year(result, purchase, years, period)
   claim guarantees.settles_sale_once(result, purchase, years, period)
+  claim guarantees.caps_only_the_sale(result, purchase)
 
   estimated = purchase.use.share(years[0].estimate)
   var steps = List<Step>()
@@ -59,6 +60,7 @@ pub fn steps_of(
     invariant steps.size == age + 1 and steps[1].new_share == settled
     invariant steps[age].shares == asset.all_shares() and asset.open_years == period - age
     invariant guarantees.adjusts_past_threshold(steps, period, threshold)
+    invariant steps.all(each => each.cap is none)
     invariant age <= guarantees.closed_years(years)
     invariant every past in 1..age {
       guarantees.is_yearly_step(steps[past + 1], purchase, years[past])

@@ -29,8 +29,8 @@ pub spec fn hold_for(history: History, purchase: Purchase, rules: Rules, years: 
   is_its_period and is_history_of(history, purchase, years[start..], rules.threshold)
 }
 
-// The purchase's course keeps rules 2 to 5, and its lines show that course and its notes. `years`
-// runs from the year of purchase.
+// The purchase's course keeps rules 2 to 5 and 9, and its lines show that course and its notes.
+// `years` runs from the year of purchase.
 pub spec fn is_history_of(
   history: History,
   purchase: Purchase,
@@ -52,6 +52,14 @@ pub spec fn is_history_of(
         and lines[i].year < purchase.year + years.size
         and lines[i].total.units <= validity.most_tax(purchase)
         and is_fair(lines[i], purchase.tax.units + noted_tax(lines[..i + 1]), period, threshold)
+        and is_capped(lines[i], purchase)
+        and gains_at_most_tax_charged(
+          lines[i],
+          purchase.tax.units + noted_tax(lines[..i + 1]),
+          purchase,
+          steps,
+          period,
+        )
     }
 }
 
@@ -97,14 +105,20 @@ pub spec fn is_timely(line: Line, purchase: Purchase, period: Int) -> Bool {
     and (is_held or is_note(line.reason) or line.reason is :late_invoice)
 }
 
-// Rules 2 and 4, in money. `tax` is in cents, after the notes so far.
+// Rules 2 and 4, in money and before any cap. `tax` is in cents, after the notes so far.
 pub spec fn is_fair(line: Line, tax: Int, period: Int, threshold: Percent) -> Bool {
   opaque
   change = line.new_share.units - line.old_share.units
   match line.reason {
     :provisional | :settlement => is_nearest_cent(line.total, tax * line.new_share.units, 10_000)
-    :yearly_use | :sale =>
-      is_fair_adjustment(line.amount.units, tax, change, line.years, period, threshold)
+    :yearly_use | :sale => is_fair_adjustment(
+      (line.uncapped else line.amount).units,
+      tax,
+      change,
+      line.years,
+      period,
+      threshold,
+    )
     :late_invoice | :credit_note | :debit_note => true
   }
 }
@@ -122,6 +136,33 @@ pub spec fn is_fair_adjustment(
   if -threshold.units <= change <= threshold.units { return cents == 0 }
   divisor = period * 10_000
   -divisor < cents * divisor - tax * change * years < divisor
+}
+
+// Rule 9. A sale's line is for at most the tax charged. It gives another amount only if it
+// was lowered from that to just the tax charged, and no other line ever does.
+pub spec fn is_capped(line: Line, purchase: Purchase) -> Bool {
+  if line.reason is not :sale { return line.uncapped is none }
+  charged = purchase.sold?.tax_charged else return line.uncapped is none
+  uncapped = line.uncapped else return line.amount <= charged
+  line.amount == charged and uncapped > charged
+}
+
+// Rule 9, as the tax office sees it. Whatever line follows a sale, the total is at most the tax
+// charged above what the shares before the sale give. `tax` is in cents, after the notes so far.
+pub spec fn gains_at_most_tax_charged(
+  line: Line,
+  tax: Int,
+  purchase: Purchase,
+  steps: [Step],
+  period: Int,
+) -> Bool {
+  opaque
+  sale = purchase.sold else return true
+  charged = sale.tax_charged else return true
+  unsold = steps.find_last_where(step => step.reason is not :sale) else return false
+  if line.reason is :sale or line.year > sale.year {
+    line.total.units <= mean_share(tax, steps[unsold].shares, period) + charged.units
+  }
 }
 
 // All that a purchase's lines have to show.
@@ -168,7 +209,7 @@ pub spec fn is_right(line: Line, reached: Int, noted: Int, entries: Entries) -> 
   Entries { period, steps, notes, .. } = entries
   if not (0 <= reached < steps.size and 0 <= noted <= notes.size) { return false }
   step = steps[reached]
-  if not is_mean_share(line.total, tax_so_far(entries, noted), step.shares, period) { return false }
+  if not shows_total(line, step, tax_so_far(entries, noted), period) { return false }
 
   if is_note(line.reason) {
     return noted >= 1
@@ -191,10 +232,38 @@ pub spec fn tax_so_far(entries: Entries, noted: Int) -> Int {
   entries.invoiced + entries.notes.first_items(noted).sum(note => note.tax.units)
 }
 
-// `total` is the tax at the mean of a period's shares, which add up to `shares`.
-pub spec fn is_mean_share(total: Amount, tax: Int, shares: Int, period: Int) -> Bool {
+// The line has the step's total. If it's a sale's, it gives what the cap held back along with its
+// amount.
+pub spec fn shows_total(line: Line, step: Step, tax: Int, period: Int) -> Bool {
+  held_back = mean_share(tax, step.shares, period) - line.total.units
+  line.total.units == total_at(step, tax, period)
+    and if line.reason is :sale and held_back > 0 {
+      line.uncapped is some(uncapped) and uncapped.units == line.amount.units + held_back
+    } else {
+      line.uncapped is none
+    }
+}
+
+// What's reclaimed while this step stands, in cents.
+pub spec fn total_at(step: Step, tax: Int, period: Int) -> Int {
+  in_full = mean_share(tax, step.shares, period)
+  cap = step.cap else return in_full
+  min(in_full, mean_share(tax, cap.shares_before, period) + cap.tax_charged.units)
+}
+
+// The tax at the mean of a period's shares, which add up to `shares`, to the nearest cent.
+pub spec fn mean_share(tax: Int, shares: Int, period: Int) -> Int {
   opaque
-  is_nearest_cent(total, tax * shares, period * 10_000)
+  divisor = period * 10_000
+  if divisor <= 0 { 0 } else { (2 * tax * shares + divisor).floor_div(2 * divisor) }
+}
+
+// That formula does give the nearest cent, with a half going up.
+pub proof fn mean_share_is_nearest(total: Amount, tax: Int, shares: Int, period: Int) {
+  require period >= 1
+
+  claim (total.units == mean_share(tax, shares, period))
+    == is_nearest_cent(total, tax * shares, period * 10_000)
 }
 
 pub spec fn shows_note(line: Line, note: TaxNote) -> Bool {
@@ -238,6 +307,7 @@ pub spec fn is_course(
     and adjusts_past_threshold(steps, period, threshold)
     and revisits_each_year(steps, purchase, years, period)
     and settles_sale_once(steps, purchase, years, period)
+    and caps_only_the_sale(steps, purchase)
 }
 
 // Rule 2. The first step claims on the estimate. If the year is closed, the second one goes to the
@@ -329,6 +399,20 @@ pub spec fn settles_sale_once(
     and last.new_share == if sale.treatment is :taxable { 100 } else { 0 }
 
   is_once and steps.all(step => step.year <= sale.year) and (not is_due or settles_the_rest)
+}
+
+// Rule 9. A sale's step has a cap if its tax charged is given, which counts from the step before.
+pub spec fn caps_only_the_sale(steps: [Step], purchase: Purchase) -> Bool {
+  every i in 0..steps.size {
+    if steps[i].reason is :sale and purchase.sold?.tax_charged is some(charged) {
+      i >= 1
+        and steps[i].cap is some(cap)
+        and cap.tax_charged == charged
+        and cap.shares_before == steps[i - 1].shares
+    } else {
+      steps[i].cap is none
+    }
+  }
 }
 
 // The year of the sale is closed, and the period has years left after it.

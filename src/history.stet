@@ -155,18 +155,18 @@ inline fn History.add_note(edit self, note: TaxNote, latest: Step) {
 // cap. Only totals are ever rounded, and a line is the gap between two of them, so rounding errors
 // can't pile up past zero or the tax paid.
 fn History.add(edit self, step: Step, note: TaxNote? = none) {
-  proved require step.shares <= @period * whole
+  proved require fits(step, @period)
     and 0 <= @tax.units + (note?.tax.units else 0) <= Int.max_value()
   proved require if @lines.last() is some(last) {
     guarantees.place(last.year, last.reason) <= guarantees.place(step.year, step.reason)
       and step.reason is not (:provisional | :late_invoice)
   }
 
-  claim guarantees.is_mean_share(@lines[@lines.size - 1].total, @tax.units, step.shares, @period)
+  claim guarantees.shows_total(@lines[@lines.size - 1], step, @tax.units, @period)
 
   Step { year, reason, old_share, new_share, years, shares, cap } = step
   tax: Amount = @tax + (note?.tax else 0)
-  in_full = fraction_of(tax, shares, @period * whole)
+  in_full = at_mean_share(tax, shares, @period)
   total = if cap is some(limit) { capped(in_full, limit, tax, @period) } else { in_full }
   amount = total - @reclaimed()
   uncapped: Money? = if reason is :sale and total < in_full { in_full - @reclaimed() } else { none }
@@ -189,6 +189,16 @@ fn History.add(edit self, step: Step, note: TaxNote? = none) {
 // The sale's part of a total is worked out from the tax so far, and not kept from the sale's line,
 // so that a later note ends where the corrected tax would have.
 fn capped(in_full: Amount, cap: Cap, tax: Amount, period: Period) -> Amount {
-  before_sale = fraction_of(tax, cap.shares_before, period * whole)
+  proved require cap.shares_before <= period * whole
+
+  before_sale = at_mean_share(tax, cap.shares_before, period)
   before_sale + min(in_full - before_sale, cap.tax_charged)
+}
+
+fn at_mean_share(tax: Amount, shares: Size, period: Period) -> Amount {
+  proved require shares <= period * whole
+
+  claim result.units == guarantees.mean_share(tax.units, shares, period) and result <= tax
+
+  fraction_of(tax, shares, period * whole)
 }

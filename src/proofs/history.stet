@@ -15,12 +15,18 @@ spec fn entries_of(purchase: Purchase, steps: [Step], notes: [TaxNote], period: 
   Entries { invoiced: purchase.tax.units, period, late_in, steps, notes }
 }
 
+// None of the step's sums of shares is over 100% for each year.
+spec fn fits(step: Step, period: Int) -> Bool {
+  step.shares <= period * 10_000
+    and if step.cap is some(cap) { cap.shares_before <= period * 10_000 }
+}
+
 // The steps and the notes are each in order, from the booked year on, and the tax always fits.
 spec fn can_merge(entries: Entries, booked: Int) -> Bool {
   Entries { period, late_in, steps, notes, .. } = entries
   steps.size >= 1
     and (late_in is not none or (steps[0].reason is :provisional and steps[0].year == booked))
-    and steps.all(step => step.shares <= period * 10_000)
+    and steps.all(step => fits(step, period))
     and (every i in 1..steps.size {
       steps[i].year >= booked
         and steps[i].reason is :settlement | :yearly_use | :sale
@@ -65,7 +71,7 @@ pub proof fn course_is_in_order(
 
   claim every step in steps {
     purchase.year <= step.year < purchase.year + min(period, years.size)
-      and step.shares <= period * 10_000
+      and fits(step, period)
       and if purchase.sold is some(sale) { step.year <= sale.year }
   }
 }
@@ -117,6 +123,14 @@ proof fn keeps_the_rules(
         period,
         threshold,
       )
+      and guarantees.is_capped(lines[i], purchase)
+      and guarantees.gains_at_most_tax_charged(
+        lines[i],
+        purchase.tax.units + guarantees.noted_tax(lines[..i + 1]),
+        purchase,
+        steps,
+        period,
+      )
   }
 
   permutation_sum(notes, purchase.tax_notes, note => note.tax.units)
@@ -131,12 +145,8 @@ proof fn keeps_the_rules(
     validity.stays_under_most_tax(purchase, notes)
     noted = note_count(lines[..i + 1])
     prove tax_so_far(entries, noted) == validity.tax_after(purchase, notes[..noted])
-    mean_is_within(
-      lines[i].total,
-      tax_so_far(entries, noted),
-      entries.steps[i - noted].shares,
-      period,
-    )
+    line_is_right(lines, entries, i)
+    mean_is_within(tax_so_far(entries, noted), entries.steps[i - noted].shares, period)
   }
 
   prove every i in 0..lines.size {
@@ -148,21 +158,71 @@ proof fn keeps_the_rules(
     )
   } by {
     notes_add_up(lines, entries, i + 1)
-    line_is_fair(history, entries, steps, threshold, i)
+    line_is_fair(history, purchase, entries, steps, threshold, i)
+  }
+
+  prove every i in 0..lines.size { guarantees.is_capped(lines[i], purchase) } by {
+    line_is_fair(history, purchase, entries, steps, threshold, i)
+  }
+
+  prove every i in 0..lines.size {
+    guarantees.gains_at_most_tax_charged(
+      lines[i],
+      purchase.tax.units + guarantees.noted_tax(lines[..i + 1]),
+      purchase,
+      steps,
+      period,
+    )
+  } by {
+    notes_add_up(lines, entries, i + 1)
+    line_is_right(lines, entries, i)
+    noted = note_count(lines[..i + 1])
+    cap_outlasts_the_sale(lines[i], i - noted, noted, purchase, steps, years, period, threshold)
   }
 }
 
-proof fn mean_is_within(total: Amount, tax: Int, shares: Int, period: Int) {
-  require period >= 1
-    and tax >= 0
-    and shares <= period * 10_000
-    and guarantees.is_mean_share(total, tax, shares, period)
+// A line that's dated after a sale stands at the last step, which has the cap if the sale counted.
+proof fn cap_outlasts_the_sale(
+  line: Line,
+  reached: Int,
+  noted: Int,
+  purchase: Purchase,
+  steps: [Step],
+  years: [TaxYear],
+  period: Int,
+  threshold: Percent,
+) {
+  spec entries = guarantees.entries_for(purchase, steps, period)
 
-  claim total.units <= tax
+  require course.can_follow(purchase, years)
+    and guarantees.is_course(steps, purchase, years, period, threshold)
+  require guarantees.is_right(line, reached, noted, entries)
+
+  claim guarantees.gains_at_most_tax_charged(
+    line,
+    tax_so_far(entries, noted),
+    purchase,
+    steps,
+    period,
+  )
+
+  course_is_in_order(steps, purchase, years, period, threshold)
+  prove guarantees.settles_sale_once(steps, purchase, years, period)
+    and guarantees.caps_only_the_sale(steps, purchase)
+  if purchase.sold is some(sale) and (line.reason is :sale or line.year > sale.year) {
+    prove reached + 1 == entries.steps.size
+  }
+}
+
+proof fn mean_is_within(tax: Int, shares: Int, period: Int) {
+  require period >= 1 and tax >= 0 and shares <= period * 10_000
+
+  claim guarantees.mean_share(tax, shares, period) <= tax
 }
 
 proof fn line_is_fair(
   history: History,
+  purchase: Purchase,
   entries: Entries,
   steps: [Step],
   threshold: Percent,
@@ -177,7 +237,10 @@ proof fn line_is_fair(
   require guarantees.are_right(lines, entries) and 0 <= i < lines.size
   require guarantees.adjusts_past_threshold(steps, period, threshold)
   require every at in 0..steps.size { (at < 2) == (steps[at].reason is :provisional | :settlement) }
+  require guarantees.caps_only_the_sale(steps, purchase)
+  require every at in 0..steps.size - 1 { steps[at].reason is not :sale }
 
+  claim guarantees.is_capped(lines[i], purchase)
   claim guarantees.is_fair(
     lines[i],
     tax_so_far(entries, note_count(lines[..i + 1])),
@@ -193,40 +256,25 @@ proof fn line_is_fair(
   if line.reason is :provisional | :settlement {
     same_share_each_year(line.total, tax, line.new_share, period)
   } else if line.reason is :yearly_use | :sale {
-    gap_is_fair(
-      lines[i - 1].total,
-      line.total,
-      tax,
-      steps[at - 1].shares,
-      steps[at],
-      period,
-      threshold,
-    )
+    line_is_right(lines, entries, i - 1)
+    prove lines[i - 1].total.units == guarantees.mean_share(tax, steps[at - 1].shares, period)
+    prove line.amount.units == line.total.units - lines[i - 1].total.units
+    gap_is_fair(tax, steps[at - 1].shares, steps[at], period, threshold)
   }
 }
 
 // The mean of a period in which every year has one share is that share.
 proof fn same_share_each_year(total: Amount, tax: Int, share: Percent, period: Int) {
-  require period >= 1 and guarantees.is_mean_share(total, tax, period * share.units, period)
+  require period >= 1 and total.units == guarantees.mean_share(tax, period * share.units, period)
 
   claim amounts.is_nearest_cent(total, tax * share.units, 10_000)
 }
 
-proof fn gap_is_fair(
-  before: Amount,
-  after: Amount,
-  tax: Int,
-  shares: Int,
-  step: Step,
-  period: Int,
-  threshold: Percent,
-) {
+proof fn gap_is_fair(tax: Int, shares: Int, step: Step, period: Int, threshold: Percent) {
   require period >= 1 and step.shares == shares + guarantees.counted_change(step, threshold)
-  require guarantees.is_mean_share(before, tax, shares, period)
-  require guarantees.is_mean_share(after, tax, step.shares, period)
 
   claim guarantees.is_fair_adjustment(
-    after.units - before.units,
+    guarantees.mean_share(tax, step.shares, period) - guarantees.mean_share(tax, shares, period),
     tax,
     step.new_share.units - step.old_share.units,
     step.years,

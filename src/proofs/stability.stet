@@ -116,6 +116,7 @@ proof fn first_line(followed: Followed) {
       and lines[0].amount == lines[0].total
       and lines[0].ref is none
       and lines[0].tax is none
+      and lines[0].uncapped is none
       and amounts.is_nearest_cent(lines[0].total, purchase.tax.units * estimated.units, 10_000)
   }
 
@@ -266,7 +267,7 @@ proof fn same_trace(
   }
 }
 
-// The traces fix the sums of the shares.
+// The traces fix the sums of the shares, and with the sale they fix its cap.
 proof fn same_step(
   a: Followed,
   a_steps: [Step],
@@ -287,6 +288,9 @@ proof fn same_step(
   if i >= 2 { same_step(a, a_steps, b, b_steps, until, i - 1) }
   prove guarantees.adjusts_past_threshold(a_steps, period, a.rules.threshold)
     and guarantees.adjusts_past_threshold(b_steps, period, a.rules.threshold)
+  prove guarantees.caps_only_the_sale(a_steps, a.purchase)
+    and guarantees.caps_only_the_sale(b_steps, b.purchase)
+  prove if a_steps[i].reason is :sale { a.purchase.sold == b.purchase.sold }
 }
 
 // `b` has each of the steps that `a` has by the cutoff, in the same place.
@@ -439,16 +443,9 @@ proof fn same_next_line(
   shares = a_entries.steps[i - noted].shares
   tax = guarantees.tax_so_far(a_entries, noted)
   prove tax == guarantees.tax_so_far(b_entries, noted)
-  one_nearest_cent(a.lines[i].total, b.lines[i].total, tax, shares, a_entries.period)
+  prove a.lines[i].total == b.lines[i].total
+  prove a.lines[i].amount == b.lines[i].amount
   one_rounded_mean(a.lines[i].new_share, b.lines[i].new_share, shares, a_entries.period)
-}
-
-proof fn one_nearest_cent(a: Amount, b: Amount, tax: Int, shares: Int, period: Int) {
-  require period >= 1
-  require guarantees.is_mean_share(a, tax, shares, period)
-    and guarantees.is_mean_share(b, tax, shares, period)
-
-  claim a == b
 }
 
 proof fn one_rounded_mean(a: Percent, b: Percent, shares: Int, period: Int) {
@@ -754,13 +751,6 @@ proof fn same_last_total(a: Followed, b: Followed, until: Cutoff) {
   a_steps = course_of(a)
   b_steps = course_of(b)
   prove a_steps.size == b_steps.size and a_steps[a_steps.size - 1] == b_steps[a_steps.size - 1]
-  one_nearest_cent(
-    a.history.reclaimed(),
-    b.history.reclaimed(),
-    a.history.tax.units,
-    a_steps[a_steps.size - 1].shares,
-    a.history.period,
-  )
 }
 
 proof fn ends_at_last_step(followed: Followed) {
@@ -771,10 +761,9 @@ proof fn ends_at_last_step(followed: Followed) {
 
   claim steps.size >= 1
     and steps[steps.size - 1].year < followed.years[0].year + followed.years.size
-  claim guarantees.is_mean_share(
-    followed.history.reclaimed(),
+  claim followed.history.reclaimed().units == guarantees.total_at(
+    steps[steps.size - 1],
     followed.history.tax.units,
-    steps[steps.size - 1].shares,
     followed.history.period,
   )
 
