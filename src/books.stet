@@ -100,6 +100,7 @@ fn check_use_changes(purchase: Purchase, years: [TaxYear]) {
       any i in 0..at { purchase.use_changes[i].year == seen }
     }
 
+    // And the other way round, so `changed` has just the years so far.
     invariant every i in 0..at { changed.has(purchase.use_changes[i].year) }
 
     year = change.year

@@ -60,7 +60,8 @@ pub fn steps_of(
     invariant steps.size == age + 1 and steps[1].new_share == settled
     invariant steps[age].shares == asset.all_shares() and asset.open_years == period - age
     invariant guarantees.adjusts_past_threshold(steps, period, threshold)
-    invariant steps.all(each => each.cap is none)
+
+    // Each year so far is closed, and has its own step.
     invariant age <= guarantees.closed_years(years)
     invariant every past in 1..age {
       guarantees.is_yearly_step(steps[past + 1], purchase, years[past])

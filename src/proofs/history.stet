@@ -133,7 +133,6 @@ proof fn keeps_the_rules(
       )
   }
 
-  permutation_sum(notes, purchase.tax_notes, note => note.tax.units)
   prove every i in 0..lines.size {
     guarantees.is_timely(lines[i], purchase, period) and lines[i].year < purchase.year + years.size
   } by {
@@ -165,6 +164,8 @@ proof fn keeps_the_rules(
     line_is_fair(history, purchase, entries, steps, threshold, i)
   }
 
+  // A line that's dated after a sale stands at the last step, which has the cap if the sale
+  // counted.
   prove every i in 0..lines.size {
     guarantees.gains_at_most_tax_charged(
       lines[i],
@@ -174,43 +175,7 @@ proof fn keeps_the_rules(
       period,
     )
   } by {
-    notes_add_up(lines, entries, i + 1)
     line_is_right(lines, entries, i)
-    noted = note_count(lines[..i + 1])
-    cap_outlasts_the_sale(lines[i], i - noted, noted, purchase, steps, years, period, threshold)
-  }
-}
-
-// A line that's dated after a sale stands at the last step, which has the cap if the sale counted.
-proof fn cap_outlasts_the_sale(
-  line: Line,
-  reached: Int,
-  noted: Int,
-  purchase: Purchase,
-  steps: [Step],
-  years: [TaxYear],
-  period: Int,
-  threshold: Percent,
-) {
-  spec entries = guarantees.entries_for(purchase, steps, period)
-
-  require course.can_follow(purchase, years)
-    and guarantees.is_course(steps, purchase, years, period, threshold)
-  require guarantees.is_right(line, reached, noted, entries)
-
-  claim guarantees.gains_at_most_tax_charged(
-    line,
-    tax_so_far(entries, noted),
-    purchase,
-    steps,
-    period,
-  )
-
-  course_is_in_order(steps, purchase, years, period, threshold)
-  prove guarantees.settles_sale_once(steps, purchase, years, period)
-    and guarantees.caps_only_the_sale(steps, purchase)
-  if purchase.sold is some(sale) and (line.reason is :sale or line.year > sale.year) {
-    prove reached + 1 == entries.steps.size
   }
 }
 
@@ -257,7 +222,6 @@ proof fn line_is_fair(
     same_share_each_year(line.total, tax, line.new_share, period)
   } else if line.reason is :yearly_use | :sale {
     line_is_right(lines, entries, i - 1)
-    prove lines[i - 1].total.units == guarantees.mean_share(tax, steps[at - 1].shares, period)
     prove line.amount.units == line.total.units - lines[i - 1].total.units
     gap_is_fair(tax, steps[at - 1].shares, steps[at], period, threshold)
   }

@@ -250,8 +250,6 @@ proof fn same_trace(
   }
 
   if i >= 2 {
-    age = a_steps[i].year - a.purchase.year
-    prove a.years[start + age] == b.years[start + age]
     prove guarantees.revisits_each_year(a_steps, a.purchase, a.years[start..], period)
       and guarantees.revisits_each_year(b_steps, b.purchase, b.years[start..], period)
     prove guarantees.settles_sale_once(a_steps, a.purchase, a.years[start..], period)
@@ -288,9 +286,6 @@ proof fn same_step(
   if i >= 2 { same_step(a, a_steps, b, b_steps, until, i - 1) }
   prove guarantees.adjusts_past_threshold(a_steps, period, a.rules.threshold)
     and guarantees.adjusts_past_threshold(b_steps, period, a.rules.threshold)
-  prove guarantees.caps_only_the_sale(a_steps, a.purchase)
-    and guarantees.caps_only_the_sale(b_steps, b.purchase)
-  prove if a_steps[i].reason is :sale { a.purchase.sold == b.purchase.sold }
 }
 
 // `b` has each of the steps that `a` has by the cutoff, in the same place.
@@ -439,12 +434,7 @@ proof fn same_next_line(
   prove have_same_first(a_entries, b_entries, i + 1, noted)
   history.line_is_right(b.lines, b_entries, i)
   prove is_note(a.lines[i].reason) == is_note(b.lines[i].reason)
-  prove noted == note_count(b.lines[..i + 1])
   shares = a_entries.steps[i - noted].shares
-  tax = guarantees.tax_so_far(a_entries, noted)
-  prove tax == guarantees.tax_so_far(b_entries, noted)
-  prove a.lines[i].total == b.lines[i].total
-  prove a.lines[i].amount == b.lines[i].amount
   one_rounded_mean(a.lines[i].new_share, b.lines[i].new_share, shares, a_entries.period)
 }
 
@@ -729,6 +719,8 @@ proof fn same_ending(books: Books, first: Report, on_time: Books, second: Report
     books.rules.rounding,
     years.size,
   )
+
+  // Both reports have to be sound for their purchases to be compared.
   report_is_sound(first, books)
   report_is_sound(second, on_time)  // The argument is the same for each.
   a = followed_at(first, books, at)
@@ -748,9 +740,6 @@ proof fn same_last_total(a: Followed, b: Followed, until: Cutoff) {
   same_steps(b, a, until)
   ends_at_last_step(a)
   ends_at_last_step(b)
-  a_steps = course_of(a)
-  b_steps = course_of(b)
-  prove a_steps.size == b_steps.size and a_steps[a_steps.size - 1] == b_steps[a_steps.size - 1]
 }
 
 proof fn ends_at_last_step(followed: Followed) {
