@@ -27,7 +27,7 @@ is 1 if the books are refused or lack what you asked for, 2 for a wrong option o
 be read, and 3 if output was lost. If its reader stops early, as `head` does, SIGPIPE ends it (141).
 
 ## The books
-[examples/wholesaler.json](examples/wholesaler.json) has every field but the last two. Amounts and
+[examples/wholesaler.json](examples/wholesaler.json) has every field but the last three. Amounts and
 percentages have up to two decimal places.
 
 | Field | Meaning |
@@ -45,6 +45,7 @@ percentages have up to two decimal places.
 | `….sold` | The `year` of an asset's sale, and its `treatment`, `taxable` or `exempt` |
 | `….booked` | The year in which its invoice reached the books. If that's after its `year`, it's a late invoice |
 | `….tax_notes` | Each note's `ref`, `year` and `tax`, which is negative for a credit note and positive for a debit note |
+| `….sold.tax_charged` | The tax charged to the buyer, which caps the sale's extra claim. It may be zero, and is refused on an exempt sale |
 
 ## How it's worked out
 1. **Provisional.** A purchase reclaims its use's share of its tax, with the estimate for mixed use.
@@ -52,7 +53,8 @@ percentages have up to two decimal places.
 3. **Yearly use.** In each later year of an asset's period, its share is compared with the settled
    one. If the change passes the threshold, the adjustment is tax × change ÷ period.
 4. **Sale.** The years after the sale count as 100% if it was taxable and 0% if it was exempt. They
-   are adjusted in the same way, all at once, in the year of the sale.
+   are adjusted in the same way, all at once, in the year of the sale. If `tax_charged` is given, the
+   sale claims no more than that.
 
 Countries differ in the details, so check the choices in [NOTES.md](NOTES.md) against yours.
 
@@ -72,8 +74,8 @@ Give the example's forklift `"tax_notes": [{"ref": "CN-1", "year": 2026, "tax": 
 The -670.00 is the return's third total, `amendments`. It's owed on top of the heading's 5,400.00.
 
 - **The standing share** is the mean of the shares at which the years of a purchase's period stand so
-  far. Here those are 70, 55, 70, 70 and 70. A running total is always the tax, after the notes so
-  far, times that exact share, which is printed to the nearest hundredth.
+  far. Here those are 70, 55, 70, 70 and 70. A running total is the tax, after the notes so far,
+  times that exact share, unless a sale's cap lowers it. The share is printed to the nearest hundredth.
 - **A note** has one line, even if it's for 0.00. It changes the tax and no share, so later lines use
   the changed tax. No threshold applies, and it counts after the period and after a sale. Notes apply
   by year, and then as listed. In JSON, only their lines have a `ref` and a `tax`.
@@ -86,6 +88,24 @@ The -670.00 is the return's third total, `amendments`. It's owed on top of the h
 `booked`.** There's no warning, since the library can't tell which returns you've filed. For the same
 reason, date a note or a booking in the year that it reached you, since it changes that year's return.
 
+## Capping a sale
+Add `"tax_charged": 500` to the sale of the example's forklift, and 2026 becomes:
+
+    2026: repay 5,500.00
+    Claimed 0.00 during the year, on an estimate of 55%. The true share is 78%.
+    year  purchase   reason              from    to     amount       total
+    2026  forklift   yearly use           70%   78%       0.00    4,020.00
+    2026  forklift   sale, 2 years left   70%  100%     500.00    4,520.00  capped from 720.00
+    2026  warehouse  yearly use           90%   60%  -6,000.00  174,000.00
+
+- **The sale's line** is for its usual amount, or for `tax_charged` if that's less. The threshold goes
+  first, and the yearly use of that year isn't capped. Only a line that the cap lowered has `uncapped`,
+  for callers and in JSON.
+- **A note or a late invoice after the sale** keeps to the cap too, on the tax as it then stands. A
+  credit note of 1,000 in 2027 would leave 3,350.00 from before the sale, plus 500.00 in place of 600.00.
+  Such a line shows the standing share, here 79%, and isn't marked as capped.
+- Adding or changing `tax_charged` on a sale that you've filed restates its year, and any later notes.
+
 ## The library
 In your own Stet project, run `stet add THIS_FOLDER acme/reclaim`, with any scope in place of `acme`,
 and write `import acme/reclaim`. [reclaim.stet](reclaim.stet) has all that it offers.
@@ -97,8 +117,8 @@ state. [examples/van.stet](examples/van.stet) is a short program that calls it.
 ## What's proved
 **Which books are accepted** (src/validity.stet has the exact statement):
 - `settle` returns a report for all good books, and refuses all others. Good books have their years
-  in order, with a first estimate and only the last one open, and none of the mistaken purchases or
-  notes that NOTES.md lists. Their tax and debit notes add up to no more than an amount can hold.
+  in order, with a first estimate and only the last one open, and none of the mistaken purchases,
+  sales or notes that NOTES.md lists. Their tax and debit notes add up to no more than an amount can hold.
 - It always ends and never panics, so no total overflows.
 
 **Every report** (src/guarantees.stet):
@@ -111,14 +131,18 @@ state. [examples/van.stet](examples/van.stet) is a short program that calls it.
   outside its adjustment period, or after its sale.
 - Each later closed year of the period, from the booked year up to any sale, has one line for its use.
   An adjustment is for nothing unless the change passes the threshold, and then it's less than a cent
-  from the formula above, with the tax after the notes so far.
+  from the formula above, with the tax after the notes so far. For a capped sale, that's its `uncapped`.
 - Once its year is closed, a sale has exactly one line for all the period's remaining years, if there
   are any, unless a late invoice's line already counts it. Only notes can follow it.
+- A sale's line is never for more than its `tax_charged`. It has `uncapped` just when it was lowered,
+  and then it's for exactly the tax charged. No other line has `uncapped`.
+- From a sale on, no total is more than `tax_charged` above what the shares before the sale give, on the
+  tax after the notes so far. So a note or a late invoice can't claim what the cap held back.
 - Each note has exactly one line, with its reference and tax, by year and then as listed. A late
   invoice has one line for all that came before its booked year.
 - Every line shows the right purchase, year, reason, old and new shares, and years covered.
 - Rounding never drifts. Each running total is the tax after the notes so far, times the exact standing
-  share, to the nearest cent.
+  share, to the nearest cent, or else the limit that a sale's `tax_charged` sets, if that's less.
 - Each year's return has exactly that year's lines, and its three totals are their sums. `return_for`
   and `history_of` find the one that's asked for, if it's there.
 
@@ -138,10 +162,11 @@ run out, and they say that the program follows NOTES.md, not that NOTES.md suits
 **Only tested:** which mistake a refusal names, and its words; reading and writing JSON; and all that
 the command prints, with its options and exit codes. Generated books are also compared with a plain
 model, field by field, and a script checks the JSON for 100,000 purchases, for the longest period and
-for 200,000 notes on one purchase. Another adds the library to a new project, and calls it from there.
+for 200,000 notes on one purchase, with and without a cap. Another adds the library to a new project,
+and calls it from there.
 
 **Checked at run time:** the ranges of numbers, and that no purchase's id or kind and no note's
 reference is blank, as they're read or as a caller builds them.
 
-A million purchases over 30 years took about 3 seconds, and up to 1.6 GB of memory. With notes on a
-third of them, they took under 5 seconds and up to 1.9 GB.
+A million purchases over 30 years took 2 to 4 seconds, and up to 1.7 GB of memory. With notes on a
+third of them and caps on their sales, they took under 6 seconds and up to 2 GB.
