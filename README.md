@@ -124,37 +124,41 @@ state. [examples/van.stet](examples/van.stet) is a short program that calls it.
 **Every report** (src/guarantees.stet):
 - A purchase's lines are in date order, and in the order above within a year. After each one, the
   total reclaimed is between zero and the tax after the notes so far.
-- Each true share is the ratio of that year's sales, rounded by the supplied rule. Each purchase that's
-  on time is claimed on the estimate and, once its year is closed, settled at the true share, to the
-  nearest cent.
+- A year's true share is its taxable sales ÷ all its sales, rounded by the supplied rule. If it had no
+  sales at all, its estimate stands.
+- A purchase that's booked on time is claimed by its intended use and, once its year is closed, settled
+  by its real use. Mixed use is claimed on the estimate, and settled at the true share.
 - No line is dated before its purchase's booked year. None but a note's or a late invoice's is dated
   outside its adjustment period, or after its sale.
 - Each later closed year of the period, from the booked year up to any sale, has one line for its use.
-  An adjustment is for nothing unless the change passes the threshold, and then it's less than a cent
-  from the formula above, with the tax after the notes so far. For a capped sale, that's its `uncapped`.
-- Once its year is closed, a sale has exactly one line for all the period's remaining years, if there
-  are any, unless a late invoice's line already counts it. Only notes can follow it.
+- An adjustment is for nothing unless the change passes the threshold. If it does, the amount before
+  any cap is less than a cent from tax × change × years ÷ period, on the tax after the notes so far.
+- Once its year is closed, a sale has exactly one line for the period's remaining years, if there are
+  any. Only notes can follow it. A sale before the booked year counts in the late invoice's line instead.
 - A sale's line is never for more than its `tax_charged`. It has `uncapped` just when it was lowered,
   and then it's for exactly the tax charged. No other line has `uncapped`.
-- From a sale on, no total is more than `tax_charged` above what the shares before the sale give, on the
-  tax after the notes so far. So a note or a late invoice can't claim what the cap held back.
+- A later note or late invoice can't get round the cap. The sale's part of the running total, worked
+  out again on the corrected tax, is never more than `tax_charged`.
 - Each note has exactly one line, with its reference and tax, by year and then as listed. A late
   invoice has one line for all that came before its booked year.
-- Every line shows the right purchase, year, reason, old and new shares, and years covered.
+- Every line shows the right purchase, year, reason, old and new shares, and years covered. The shares
+  that it shows take no account of a cap.
 - Rounding never drifts. Each running total is the tax after the notes so far, times the exact standing
   share, to the nearest cent, or else the limit that a sale's `tax_charged` sets, if that's less.
 - Each year's return has exactly that year's lines, and its three totals are their sums. `return_for`
   and `history_of` find the one that's asked for, if it's there.
 
 **From one run to the next** (src/stability.stet), if both sets of books are accepted:
-- Entering later years, purchases, changes of use, sales, notes and late invoices leaves every earlier
-  return as it was.
-- Closing a year keeps each of its provisional lines, and each line of a note or a late invoice, even
-  if more invoices are added with its sales.
+- A closed year's return stays as it was when you add anything that's dated after that year: years,
+  purchases, changes of use, sales or notes. A late invoice goes by its booked year.
+- Closing a year keeps each of its provisional lines, even if more invoices are added with its sales.
+- Closing a year also keeps the line of each note and late invoice. That's proved only if the purchases
+  already booked get no more notes for that year. Listing a new note ahead of an old one can change the
+  old one's line.
 - A purchase's last total is what it would be, had the corrected tax been entered on time.
 
-Those take it that you leave the country's rules and the earlier entries as they were. The library
-keeps no state, so it can't tell if you don't.
+Those take it that you backdate nothing, and leave the country's rules and the earlier entries as they
+were, in the same order. The library keeps no state, so it can't tell if you don't.
 
 The proofs stop at the library's edge, from a `Books` to a `Report`. They assume that memory doesn't
 run out, and they say that the program follows NOTES.md, not that NOTES.md suits your country.
