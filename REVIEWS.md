@@ -38,3 +38,39 @@ The owner has already accepted these, and they still behave as NOTES.md and READ
 - With no sales in 2025 and an estimate of 100, the forklift claims 360.00 more for that year.
 - With only the audit, and a credit note of 1,000 on it in 2026, that year is headed "nothing to repay
   or claim", though 700.00 is owed for the note.
+
+## 2027-01-09, at afb65eb (a second review, of what the first left out)
+**No bug found.**
+
+### What I tried
+- Old books on old builds. 1,500 random sets without `tax_charged` print byte for byte as they did before
+  the cap (c4c2e12), in five forms of output. Another 1,500, without notes or late invoices, print as they
+  did before those (ec897fe), but for `amendments` in JSON.
+- Changing one thing, on 4,346 taxable sales, with caps at, a cent beside and far from the sale's amount.
+  Every total was the lesser of the uncapped one, and the one for a cap of zero plus the cap. No note's line
+  had the wrong sign or was for more than its tax. Shuffling or removing other purchases changed no line.
+- About 100 odd inputs: a use or a sale in the wrong shape, names repeated through escapes, a repeated kind
+  of asset, numbers that would wrap at 16, 32 or 64 bits, a byte-order mark, UTF-16 and very deep nesting.
+- The command's surroundings: a reader or a writer that stalls for 130 s, non-blocking and named pipes,
+  closed streams, a file size limit, signals, odd file names, and ids that look like options.
+- Books of over 2 GiB were read, and reports of 4.7 GB had every line, as tables and as JSON.
+- A caller in a new project, on large books. `stet prove deps` passes there.
+
+### For the owner to decide
+None breaks SPEC.md, but each could hurt a user. The first review's three questions are still open.
+
+1. **Calling `history_of` for every purchase takes minutes on large books.** With ids from
+   "INV-2024-0000000" up, a caller that looks each one up took 2 s for 50,000 purchases, 53 s for 200,000
+   and 377 s for 400,000. Settling those 400,000 and going through `report.histories` gave the same sum in
+   0.4 s. So I don't count it as a bug, but README.md speaks of a million purchases, and gives no warning.
+   Should the lookup be fast, or is a warning enough?
+2. **A caller that reads books with `json.decode` loses a misspelled field, with no warning.** Give the
+   example's forklift `"tax_charge": 500`, and its sale claims 720.00 in place of 500.00. Write `"sale"` for
+   `"sold"`, and it's never sold. The command refuses unknown names, as NOTES.md says, but only because it uses
+   `json.decode_strict`, which nothing tells a caller to do. Should README.md say so?
+3. **Zeros that stand in for sales not yet known close the year.** Give the example's 2027
+   `"sales": {"taxable": 0, "exempt": 0}`, as a blank row of a spreadsheet might. "2027: still open" becomes
+   "2027: repay 6,000.00", with "The true share is 78%", which is only the estimate. That follows the accepted
+   rule for a year with no sales. Should such a return say that it had none?
+4. **A repeated option drops the earlier one, with no warning.** `--year 2025 --year 2026` prints only
+   2026, and exits with 0. `--purchase` does the same. Should that be refused, as two files are?
