@@ -459,3 +459,42 @@ test "a capped sale's row ends with that, even after a long id" {
   expect answer(with_tax_charged("500").replace("forklift", id), false, purchase: id)
     .ends_with("500.00  4,520.00  {id}  capped from 720.00\n")
 }
+
+// The example, with the forklift's tax written like this.
+fn with_tax(written: Str) -> Text { example_text().replace(`"tax": 6000`, `"tax": ` + written) }
+
+test "a point that separates thousands is refused, and never read as a decimal point"
+    with scenarios {
+  (input, path) = each(
+    (with_tax("6.000"), "purchases[2].tax"),
+    (with_tax(`"6.000"`), "purchases[2].tax"),
+    (with_tax("6000.0000"), "purchases[2].tax"),
+    (with_tax("6.000e3"), "purchases[2].tax"),
+    (with_tax("1.2345e2"), "purchases[2].tax"),
+    (with_tax_charged(`"1.000"`), "purchases[2].sold.tax_charged"),
+    (
+      with_notes("forklift", `{"ref": "CN-1", "year": 2026, "tax": -1.000}`),
+      "purchases[2].tax_notes[0].tax",
+    ),
+    (example_text().replace("695000", "695.000"), "years[0].sales.taxable"),
+    (example_text().replace(`"threshold": 10`, `"threshold": 10.000`), "rules.threshold"),
+  )
+
+  with_tool(() => {
+    expect run_command("-", input: input)
+      == refusal("\"{path}\": must have at most 2 digits after the point")
+  })
+}
+
+test "an amount may have up to two digits after its point, and quotes or an exponent" {
+  written = each("6000.0", "6000.00", `"6000.00"`, "6e3", "6.00e003", "6000000e-3")
+  expect answer(with_tax(written), false) == example_report.utf8_lossy()
+}
+
+test "an id, a kind or a reference may look like a number with three places" {
+  input = with_notes("forklift", `{"ref": "2.000", "year": 2026, "tax": -1000}`)
+    .replace("forklift", "1.000")
+    .replace("equipment", "3.000")
+  expect answer(input, false, purchase: "1.000")
+    .starts_with("1.000: reclaimed 3,950.00 of 5,000.00\n")
+}
