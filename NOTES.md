@@ -67,5 +67,7 @@
 - In a table, an id of over 100 bytes is cut short in its column, and given in full at the row's end.
   Only a sale's "capped from" comes after it.
 - An invoice's tax and a year's sales can't be negative.
+- The limit of two digits after the point holds wherever the library's amounts and percentages are read
+  from JSON, as in a return that a caller saved. An exponent's own digits don't count.
 - Years run from 0 to 9999. All the purchases' tax and debit notes together can be at most
   92,233,720,368,547,758.07, and credit notes make no room under that.

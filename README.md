@@ -28,7 +28,8 @@ be read, and 3 if output was lost. If its reader stops early, as `head` does, SI
 
 ## The books
 [examples/wholesaler.json](examples/wholesaler.json) has every field but the last three. Amounts and
-percentages have up to two decimal places.
+percentages may be written with at most two digits after the point. More are refused, even zeros, and
+even in quotes or with an exponent, so `6.000` is never read as six. Write six thousand as `6000`.
 
 | Field | Meaning |
 |-|-|
