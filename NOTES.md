@@ -21,6 +21,7 @@
 8. A purchase's last total is, to the cent, what it would be had the corrected tax been entered on time.
 9. A sale never brings an extra claim of more than the tax charged on it, if that's given. That holds
    for its own line, and for a note or a late invoice that comes after it.
+10. The command, and a caller who follows README.md, accept the same books.
 
 ## Other rules
 - The threshold applies to a sale too. One that doesn't pass it closes the remaining years, for nothing.

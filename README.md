@@ -115,6 +115,19 @@ and write `import acme/reclaim`. [reclaim.stet](reclaim.stet) has all that it of
 has a return for each year and a history for each purchase. The library reads no files and keeps no
 state. [examples/van.stet](examples/van.stet) is a short program that calls it.
 
+**To read books from JSON,** use `read_books`, as [examples/corrections.stet](examples/corrections.stet) does:
+
+    report = reclaim.settle(reclaim.read_books(source))
+
+The command runs that same line, so it accepts and refuses just the same books. `source` is text or
+bytes. `read_books` fails with a `json.Error` that says where and why. A mistake that takes more than one
+field to see, such as a repeated id, is then refused by `settle`.
+
+**Don't read books with `json.decode`, `json.try_decode` or another of json's `decode` methods,** even as
+part of a type of your own. They skip a name that they don't know, so with `"tax_charge"` in place of
+`"tax_charged"`, a sale loses its cap with no warning. If the books are inside a larger document, keep
+them as a `json.RawJson`, and give its `text()` to `read_books`.
+
 ## What's proved
 **Which books are accepted** (src/validity.stet has the exact statement):
 - `settle` returns a report for all good books, and refuses all others. Good books have their years
@@ -167,8 +180,8 @@ run out, and they say that the program follows NOTES.md, not that NOTES.md suits
 **Only tested:** which mistake a refusal names, and its words; reading and writing JSON; and all that
 the command prints, with its options and exit codes. Generated books are also compared with a plain
 model, field by field, and a script checks the JSON for 100,000 purchases, for the longest period and
-for 200,000 notes on one purchase, with and without a cap. Another adds the library to a new project,
-and calls it from there.
+for 200,000 notes on one purchase, with and without a cap. Two more add the library to a new project,
+and call it from there. One of those checks that the caller accepts the same books as the command.
 
 **Checked at run time:** the ranges of numbers, and that no purchase's id or kind and no note's
 reference is blank, as they're read or as a caller builds them.

@@ -1,5 +1,5 @@
 // Corrects the value-added tax that was reclaimed on an estimate, and adjusts it for assets.
-// `settle` turns a set of books into a return for each year.
+// `read_books` reads a set of books from JSON, and `settle` turns them into a return for each year.
 pub module
 
 import json { Json }
@@ -68,6 +68,10 @@ pub type YearReturn {
   claim @provisional + @correction + @amendments == @lines.sum(line => line.amount)
 
 pub YearReturn is Json
+
+// Reads books as the command does. Don't use `json.decode`, which skips a name that it doesn't
+// know, since a misspelled "sold" or "tax_charged" would then change the return.
+pub fn read_books(source: [u8]) -> Books fails json.Error { json.decode_strict<Books>(source) }
 
 pub fn settle(books: Books) -> Report fails Problem {
   claim never panics

@@ -1,6 +1,6 @@
 import json
-import ./books { Books }
 import ./model { Plan }
+import ../reclaim { read_books }
 
 // Where a JSON value's amounts and percentages are, in order. No other number is written with a
 // point, so this finds a field that's added later too.
@@ -42,8 +42,8 @@ test "any amount or percentage is read with two places, and refused by name with
   text = json.encode(books)
   paths = decimal_paths(json.parse(text).root())
   which = drawn % paths.size
-  expect json.decode_strict<Books>(respelled(text, which, spelling, 0)) == books
+  expect read_books(respelled(text, which, spelling, 0)) == books
 
   too_long = respelled(text, which, spelling, zeros)
-  expect json.decode_strict<Books>(too_long) fails json.Error { path, .. } and path == paths[which]
+  expect read_books(too_long) fails json.Error { path, .. } and path == paths[which]
 }

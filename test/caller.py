@@ -29,7 +29,7 @@ def check_slips(caller):
     assert "2026: -5280.00" in run([caller], EXAMPLE).stdout.splitlines()
     for right, wrong, named in [
         ('"treatment": "taxable"', '"treatment": "taxable", "tax_charge": 500', "tax_charge"),
-        ('"sold"', '"sale"', "sale"),
+        ('"sold"', '"sale"', '"purchases[2]": line 17'),
         ('"tax": 6000', '"tax": 6.000', "purchases[2].tax"),
     ]:
         result = run([caller], EXAMPLE.replace(right, wrong))

@@ -2,7 +2,7 @@
 import cli
 import io
 import json
-import reclaim { Books }
+import reclaim
 import system
 import time { Year }
 import ./display
@@ -20,8 +20,7 @@ Options is cli.Cli {
 }
 
 fn answer(input: [u8], as_json: Bool, year: Year? = none, purchase: Str? = none) -> Text {
-  // A misspelled "sold" or "asset" would change the return, so unknown names are refused.
-  settled = reclaim.settle(json.decode_strict<Books>(input))
+  settled = reclaim.settle(reclaim.read_books(input))
   if year is some(wanted) {
     found = settled.return_for(wanted) else fail NotInBooks.year(wanted)
     return if as_json { json.encode(found) + "\n" } else { display.year_return(found) }
