@@ -444,14 +444,54 @@ test "a cap waits until the sale's year is closed" {
   ]
 }
 
-test "a note after a capped sale keeps to the cap, and isn't shown as capped" {
-  input = with_tax_charged("500")
-    .replace(`"sold"`, `"tax_notes": [{"ref": "CN-1", "year": 2027, "tax": -1000}], "sold"`)
+// The example, with this tax charged on the forklift's sale, and these other fields on the
+// forklift.
+fn capped_with(charged: Str, fields: Str) -> Text {
+  with_tax_charged(charged).replace(`"sold"`, fields + `, "sold"`)
+}
+
+test "a late invoice says what it would have been, if the cap lowered it" {
+  lowered = capped_with("0", `"booked": 2027`)
+  expect rows_of(lowered, "forklift")
+    == ["2027 forklift late invoice 0% 79% 4,020.00 4,020.00 capped from 4,740.00"]
+  expect answer(lowered, true, year: 2027).contains(`"total":4020.00,"uncapped":4740.00}`)
+
+  expect rows_of(capped_with("720", `"booked": 2027`), "forklift")
+    == ["2027 forklift late invoice 0% 79% 4,740.00 4,740.00"]
+  expect rows_of(capped_with("500", `"booked": 2026`), "forklift") == [
+    "2026 forklift late invoice 0% 67% 4,020.00 4,020.00",
+    "2026 forklift yearly use 70% 78% 0.00 4,020.00",
+    "2026 forklift sale, 2 years left 70% 100% 500.00 4,520.00 capped from 720.00",
+  ]
+}
+
+test "a debit note says what it would have been, if it ran into the cap" {
+  notes = `"tax_notes": [{"ref": "DN-1", "year": 2027, "tax": 1000}]`
+  sale = "2026 forklift sale, 2 years left 70% 100% 720.00 4,740.00"
+  expect rows_of(capped_with("720", notes), "forklift")[4..] == [
+    sale,
+    "2027 forklift debit note 0% 79% 670.00 5,410.00 tax 1,000.00, ref DN-1 capped from 790.00",
+  ]
+  expect answer(capped_with("720", notes), false)
+    .contains("tax 1,000.00, ref DN-1  capped from 790.00\n")
+  expect rows_of(capped_with("840", notes), "forklift")[4..]
+    == [sale, "2027 forklift debit note 0% 79% 790.00 5,530.00 tax 1,000.00, ref DN-1"]
+}
+
+test "a credit note after a capped sale keeps to the cap, and says so while that changes it" {
+  small = `{"ref": "CN-1", "year": 2027, "tax": -1000}`
+  input = capped_with("500", "\"tax_notes\": [{small}]")
   expect rows_of(input, "forklift")[4..] == [
     "2026 forklift sale, 2 years left 70% 100% 500.00 4,520.00 capped from 720.00",
-    "2027 forklift credit note 0% 79% -670.00 3,850.00 tax -1,000.00, ref CN-1",
+    "2027 forklift credit note 0% 79% -670.00 3,850.00 tax -1,000.00, ref CN-1 capped from -790.00",
   ]
-  expect not answer(input, true, year: 2027).contains("uncapped")
+  expect answer(input, true, year: 2027).contains(`"tax":-1000.00,"uncapped":-790.00}`)
+
+  large = `{"ref": "CN-0", "year": 2027, "tax": -2000}`
+  expect rows_of(capped_with("500", "\"tax_notes\": [{large}, {small}]"), "forklift")[5..] == [
+    "2027 forklift credit note 0% 79% -1,360.00 3,160.00 tax -2,000.00, ref CN-0 capped from -1,580.00",
+    "2027 forklift credit note 0% 79% -790.00 2,370.00 tax -1,000.00, ref CN-1",
+  ]
 }
 
 test "a capped sale's row ends with that, even after a long id" {
