@@ -22,6 +22,8 @@
 9. A sale never brings an extra claim of more than the tax charged on it, if that's given. That holds
    for its own line, and for a note or a late invoice that comes after it.
 10. The command, and a caller who follows README.md, accept the same books.
+11. A line's `uncapped`, or its amount if it has none, is what the line would be for without the cap.
+    It has `uncapped` only if that differs from its amount.
 
 ## Other rules
 - The threshold applies to a sale too. One that doesn't pass it closes the remaining years, for nothing.

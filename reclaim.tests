@@ -213,3 +213,19 @@ test "tax charged counts toward no limit" (plan: Plan) {
   expect settle(all_charged(books, Amount.units(Int.max_value()))).years
     == settle(all_charged(books, none)).years
 }
+
+test "a line says what it would be for without the cap, just when that differs" (
+  plan: Plan,
+  charged_cents: u8,
+) {
+  // Drawn books seldom have a cap that's low enough to matter, so each set is also tried with one.
+  for books in [plan.books(), all_charged(plan.books(), Amount.units(charged_cents))] {
+    without_cap = settle(all_charged(books, none)).histories
+    for at, history in settle(books).histories {
+      for i, line in history.lines {
+        usual = without_cap[at].lines[i].amount
+        expect line.uncapped == if line.amount == usual { none } else { usual }
+      }
+    }
+  }
+}

@@ -1,5 +1,6 @@
-// Rules 7 and 8, as laws about two sets of books: what's been returned stays as it was, whatever is
-// entered afterward, and it ends the same whenever it's entered. Only proofs use this.
+// Rules 7, 8 and 11, as laws about two sets of books: what's been returned stays as it was,
+// whatever is entered afterward, it ends the same whenever it's entered, and it shows what a cap
+// changed. Only proofs use this.
 part proofs/stability
 
 import ./amounts { Amount, Percent }
@@ -8,7 +9,7 @@ import ./calendar { TaxYear, YearFigures }
 import ./course { Step }
 import ./guarantees { Entries, is_note, note_count, place }
 import ./history { History, Line }
-import ./purchases { Purchase, TaxNote }
+import ./purchases { Purchase, Sale, TaxNote }
 import ../reclaim { Report, settle }
 import ./shares { Rounding }
 import ./validity { booked_in }
@@ -177,6 +178,36 @@ spec fn has_it_on_time(on_time: Books, books: Books, at: Size) -> Bool {
     and on_time.years == books.years
     and ideal == Purchase { ..real, tax: ideal.tax, booked: none, tax_notes: [] }
     and ideal.tax.units == validity.tax_after(real, real.tax_notes)
+}
+
+// Rule 11. Each line of the purchase at `at` has `uncapped` just when its amount isn't the one that
+// it has without the sale's `tax_charged`, and then it gives that one.
+pub proof fn every_cap_is_shown(books: Books, without_cap: Books, at: Size) {
+  require has_it_without_cap(without_cap, books, at)
+
+  claim if settle(books) returns first and settle(without_cap) returns second {
+    lines = first.histories[at].lines
+    usual = second.histories[at].lines
+    lines.size == usual.size and every i in 0..lines.size {
+      if lines[i].amount == usual[i].amount {
+        lines[i].uncapped is none
+      } else {
+        lines[i].uncapped == usual[i].amount
+      }
+    }
+  }
+}
+
+spec fn has_it_without_cap(without_cap: Books, books: Books, at: Size) -> Bool {
+  real = books.purchases.get(at) else return false
+  other = without_cap.purchases.get(at) else return false
+  identical(without_cap.rules, books.rules)
+    and without_cap.years == books.years
+    and is_without_cap(other, real)
+}
+
+spec fn is_without_cap(other: Purchase, real: Purchase) -> Bool {
+  other == Purchase { ..real, sold: real.sold.map(sale => Sale { ..sale, tax_charged: none }) }
 }
 
 // It's the same invoice, booked in the same year.
