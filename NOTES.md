@@ -1,9 +1,7 @@
 # Notes
 
 ## Open questions
-1. Should a note or a late invoice that follows a capped sale show the cap? Rules 8 and 9 make its
-   amount keep to the cap. But the ticket gives `uncapped` only to a sale's line, so this line shows
-   the standing share as before, and nothing on it says why its total is less than the tax at that share.
+None.
 
 ## Rules that must always hold
 1. After every line, we've reclaimed between zero and the purchase's tax, after its notes so far.
@@ -49,7 +47,8 @@
 - A sale or a change of use after an asset's period is accepted, and has no effect.
 - A taxable sale's line is for its usual amount, or for its `tax_charged` if that's less. The threshold
   goes first, and the yearly use of the sale's own year isn't capped. Without `tax_charged` there's no cap.
-- Only a sale's line that the cap lowered gives what it would have been. One that's exactly at the cap doesn't.
+- A line that the cap didn't change has no `uncapped`, even if it's exactly at the cap, or if its total is
+  lower for an earlier line's cap.
 - A note after a sale works the cap out again on the corrected tax. So a credit note can bring the sale's
   claim under the cap, and a debit note can bring it up to the cap, but not past it.
 - A late invoice that's booked after its sale's year counts the sale at its capped amount.
@@ -68,7 +67,7 @@
   reference that's blank, or repeated within one purchase.
 - In a table, a note's tax and reference come after the last column, and are never cut short.
 - In a table, an id of over 100 bytes is cut short in its column, and given in full at the row's end.
-  Only a sale's "capped from" comes after it.
+  Only "capped from" comes after it.
 - An invoice's tax and a year's sales can't be negative.
 - The limit of two digits after the point holds wherever the library's amounts and percentages are read
   from JSON, as in a return that a caller saved. An exponent's own digits don't count.

@@ -100,11 +100,13 @@ Add `"tax_charged": 500` to the sale of the example's forklift, and 2026 becomes
     2026  warehouse  yearly use           90%   60%  -6,000.00  174,000.00
 
 - **The sale's line** is for its usual amount, or for `tax_charged` if that's less. The threshold goes
-  first, and the yearly use of that year isn't capped. Only a line that the cap lowered has `uncapped`,
-  for callers and in JSON.
+  first, and the yearly use of that year isn't capped.
 - **A note or a late invoice after the sale** keeps to the cap too, on the tax as it then stands. A
   credit note of 1,000 in 2027 would leave 3,350.00 from before the sale, plus 500.00 in place of 600.00.
-  Such a line shows the standing share, here 79%, and isn't marked as capped.
+  Such a line still shows the standing share, here 79%.
+- **Any line whose amount the cap changed** has `uncapped`, for callers and in JSON. That's its amount,
+  with its sign, in the same books without `tax_charged`. The credit note above is for -670.00, and its
+  row ends "capped from -790.00".
 - Adding or changing `tax_charged` on a sale that you've filed restates its year, and any later notes.
 
 ## The library
@@ -150,7 +152,9 @@ them as a `json.RawJson`, and give its `text()` to `read_books`.
 - Once its year is closed, a sale has exactly one line for the period's remaining years, if there are
   any. Only notes can follow it. A sale before the booked year counts in the late invoice's line instead.
 - A sale's line is never for more than its `tax_charged`. It has `uncapped` just when it was lowered,
-  and then it's for exactly the tax charged. No other line has `uncapped`.
+  and then it's for exactly the tax charged.
+- Any line has `uncapped` just when its amount differs from that line's in the same books without
+  `tax_charged`, and then it gives that other amount. That compares two runs, so it's in src/stability.stet.
 - A later note or late invoice can't get round the cap. The sale's part of the running total, worked
   out again on the corrected tax, is never more than `tax_charged`.
 - Each note has exactly one line, with its reference and tax, by year and then as listed. A late

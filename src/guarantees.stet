@@ -139,10 +139,12 @@ pub spec fn is_fair_adjustment(
 }
 
 // Rule 9. A sale's line is for at most the tax charged. It gives another amount only if it
-// was lowered from that to just the tax charged, and no other line ever does.
+// was lowered from that to just the tax charged. Only a note's or a late invoice's line can give
+// one too, and rule 11 says when.
 pub spec fn is_capped(line: Line, purchase: Purchase) -> Bool {
-  if line.reason is not :sale { return line.uncapped is none }
   charged = purchase.sold?.tax_charged else return line.uncapped is none
+  if is_note(line.reason) or line.reason is :late_invoice { return true }
+  if line.reason is not :sale { return line.uncapped is none }
   uncapped = line.uncapped else return line.amount <= charged
   line.amount == charged and uncapped > charged
 }
@@ -211,6 +213,14 @@ pub spec fn is_right(line: Line, reached: Int, noted: Int, entries: Entries) -> 
   step = steps[reached]
   if not shows_total(line, step, tax_so_far(entries, noted), period) { return false }
 
+  before = if is_note(line.reason) {
+    total_without_cap(reached, noted - 1, entries)
+  } else {
+    total_without_cap(reached - 1, noted, entries)
+  }
+
+  if not shows_cap(line, total_without_cap(reached, noted, entries) - before) { return false }
+
   if is_note(line.reason) {
     return noted >= 1
       and shows_note(line, notes[noted - 1])
@@ -232,16 +242,19 @@ pub spec fn tax_so_far(entries: Entries, noted: Int) -> Int {
   entries.invoiced + entries.notes.first_items(noted).sum(note => note.tax.units)
 }
 
-// The line has the step's total. If it's a sale's, it gives what the cap held back along with its
-// amount.
 pub spec fn shows_total(line: Line, step: Step, tax: Int, period: Int) -> Bool {
-  held_back = mean_share(tax, step.shares, period) - line.total.units
   line.total.units == total_at(step, tax, period)
-    and if line.reason is :sale and held_back > 0 {
-      line.uncapped is some(uncapped) and uncapped.units == line.amount.units + held_back
-    } else {
-      line.uncapped is none
-    }
+}
+
+// Rule 11. The line gives `usual`, its amount in cents without the cap, unless it's for just that.
+pub spec fn shows_cap(line: Line, usual: Int) -> Bool {
+  (line.uncapped else line.amount).units == usual and line.uncapped != line.amount
+}
+
+// What would be reclaimed with no cap, in cents. It's nothing before the first step.
+pub spec fn total_without_cap(reached: Int, noted: Int, entries: Entries) -> Int {
+  step = entries.steps.get(reached) else return 0
+  mean_share(tax_so_far(entries, noted), step.shares, entries.period)
 }
 
 // What's reclaimed while this step stands, in cents.

@@ -39,7 +39,7 @@ pub data Line {
   total: Amount,            // all that's reclaimed on the purchase, after this line
   ref: Name? = none,        // only on a note's line
   tax: Money? = none,       // the note's own tax
-  uncapped: Money? = none,  // on a sale's line that its cap lowered, what `amount` would have been
+  uncapped: Money? = none,  // what `amount` would have been without the cap, if that differs
 }
 
 pub Line is Json
@@ -93,7 +93,9 @@ fn history_from(purchase: Purchase, steps: [Step], notes: [TaxNote], period: Per
   history.lines.reserve_exact(steps.size + notes.size)
   booked = purchase.booked_year()
   is_late = booked > purchase.year
-  history.add(if is_late { amendment(booked, :late_invoice, steps[0], period) } else { steps[0] })
+  first = if is_late { amendment(booked, :late_invoice, steps[0], period) } else { steps[0] }
+  var in_full: Amount = 0
+  history.add(first, edit in_full)
   proof one_more_right([], history.lines, 0, 0, entries)
 
   var reached = 0, noted = 0
@@ -104,6 +106,7 @@ fn history_from(purchase: Purchase, steps: [Step], notes: [TaxNote], period: Per
       and guarantees.note_count(history.lines) == noted
     invariant history.tax.units == guarantees.tax_so_far(entries, noted)
     invariant history.tax.units == purchase.tax.units + guarantees.noted_tax(history.lines)
+    invariant in_full.units == guarantees.total_without_cap(reached, noted, entries)
     invariant guarantees.are_right(history.lines, entries)
     invariant comes_first(history.lines[reached + noted], reached, noted, entries)
     decreases steps.size + notes.size - reached - noted
@@ -115,11 +118,11 @@ fn history_from(purchase: Purchase, steps: [Step], notes: [TaxNote], period: Per
       and (reached + 1 == steps.size or notes[noted].year <= steps[reached + 1].year)
     if is_note_next {
       prove guarantees.tax_so_far(entries, noted + 1) == history.tax.units + notes[noted].tax.units
-      history.add_note(notes[noted], steps[reached])
+      history.add_note(notes[noted], steps[reached], edit in_full)
       noted += 1
     } else {
       reached += 1
-      history.add(steps[reached])
+      history.add(steps[reached], edit in_full)
     }
 
     proof one_more_right(before, history.lines, reached, noted, entries)
@@ -146,15 +149,16 @@ pub fn History.reclaimed(self) -> Amount {
   @lines.last()?.total else 0
 }
 
-inline fn History.add_note(edit self, note: TaxNote, latest: Step) {
+inline fn History.add_note(edit self, note: TaxNote, latest: Step, edit in_full: Amount) {
   reason: Reason = if note.tax < 0 { :credit_note } else { :debit_note }
-  @add(amendment(note.year, reason, latest, @period), note)
+  @add(amendment(note.year, reason, latest, @period), edit in_full, note)
 }
 
 // Adds the line that brings what's reclaimed to the tax at the mean of the step's shares, or to its
 // cap. Only totals are ever rounded, and a line is the gap between two of them, so rounding errors
-// can't pile up past zero or the tax paid.
-fn History.add(edit self, step: Step, note: TaxNote? = none) {
+// can't pile up past zero or the tax paid. `in_full` is the running total as it would be with no
+// cap.
+fn History.add(edit self, step: Step, edit in_full: Amount, note: TaxNote? = none) {
   proved require fits(step, @period)
     and 0 <= @tax.units + (note?.tax.units else 0) <= Int.max_value()
   proved require if @lines.last() is some(last) {
@@ -163,13 +167,16 @@ fn History.add(edit self, step: Step, note: TaxNote? = none) {
   }
 
   claim guarantees.shows_total(@lines[@lines.size - 1], step, @tax.units, @period)
+  claim in_full.units == guarantees.mean_share(@tax.units, step.shares, @period)
+  claim guarantees.shows_cap(@lines[@lines.size - 1], in_full.units - old in_full.units)
 
   Step { year, reason, old_share, new_share, years, shares, cap } = step
   tax: Amount = @tax + (note?.tax else 0)
-  in_full = at_mean_share(tax, shares, @period)
+  in_full_before = replace(edit in_full, at_mean_share(tax, shares, @period))
   total = if cap is some(limit) { capped(in_full, limit, tax, @period) } else { in_full }
   amount = total - @reclaimed()
-  uncapped: Money? = if reason is :sale and total < in_full { in_full - @reclaimed() } else { none }
+  usual = in_full - in_full_before
+  uncapped: Money? = if amount == usual { none } else { usual }
   @tax = tax
   @lines.push(Line {
     purchase: @purchase,

@@ -28,11 +28,10 @@ pub fn lines_of(purchase: Purchase, books: Books) -> List<ModelLine> {
     Stage { year, reason, from, to, years, shares, note } = stage
     tax += note?.tax else 0
     usual = mean_share_of(tax, shares) - reclaimed
-    var cents = usual, uncapped: Int? = none
+    var cents = usual
     if purchase.sold is some(sale) and sale.tax_charged is some(charged) {
       if reason == "sale" and usual > charged.units {
         cents = charged.units
-        uncapped = usual
       } else if year > sale.year {
         // It stands where it would have, had this tax been entered on time.
         on_time = Purchase { ..purchase, tax, booked: none, tax_notes: [] }
@@ -52,10 +51,17 @@ pub fn lines_of(purchase: Purchase, books: Books) -> List<ModelLine> {
       total,
       ref: note?.ref,
       tax: note?.tax.units,
-      uncapped,
+      uncapped: none,
     })
 
     reclaimed = total
+  }
+
+  if purchase.sold is some(sale) and sale.tax_charged is not none {
+    without_cap = Purchase { ..purchase, sold: Sale { ..sale, tax_charged: none } }
+    for i, usual in lines_of(without_cap, books) {
+      if usual.cents != lines[i].cents { lines[i].uncapped = usual.cents }
+    }
   }
 
   lines

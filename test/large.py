@@ -140,7 +140,7 @@ def check_lines(books, missed, real_books):
     booked = {each["id"]: each.get("booked", each["year"]) for each in real_books["purchases"]}
     tax = {name: 100 * purchase["tax"] for name, purchase in purchases.items()}
     reclaimed, shares, before_booking, sold, notes = Counter(), Counter(), {}, set(), {}
-    unsold = Counter()
+    unsold, without_cap = Counter(), Counter()
     for year in returns_of(books):
         for total, reasons in TOTALS.items():
             assert year[total] == sum(l["amount"] for l in year["lines"] if l["reason"] in reasons)
@@ -170,8 +170,9 @@ def check_lines(books, missed, real_books):
                 expected = min(in_full, share_of(tax[name], unsold[name], period) + 100 * charged)
                 assert reason != "sale" or line["amount"] <= 100 * charged, line
             assert line["total"] == expected, line
-            if reason == "sale" and expected < in_full:
-                assert line["uncapped"] == line["amount"] + in_full - expected, line
+            usual, without_cap[name] = in_full - without_cap[name], in_full
+            if line["amount"] != usual:
+                assert line["uncapped"] == usual, line
             else:
                 assert "uncapped" not in line, line
             assert 0 <= reclaimed[name] <= tax[name], line

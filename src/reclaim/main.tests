@@ -494,10 +494,14 @@ test "a credit note after a capped sale keeps to the cap, and says so while that
   ]
 }
 
-test "a capped sale's row ends with that, even after a long id" {
+test "a capped row ends with that, even after a long id" {
   id = "x".repeat(101)
   expect answer(with_tax_charged("500").replace("forklift", id), false, purchase: id)
     .ends_with("500.00  4,520.00  {id}  capped from 720.00\n")
+
+  noted = capped_with("720", `"tax_notes": [{"ref": "DN-1", "year": 2027, "tax": 1000}]`)
+  expect answer(noted.replace("forklift", id), false, purchase: id)
+    .ends_with("5,410.00  tax 1,000.00, ref DN-1  {id}  capped from 790.00\n")
 }
 
 // The example, with the forklift's tax written like this.
