@@ -542,3 +542,28 @@ test "an id, a kind or a reference may look like a number with three places" {
   expect answer(input, false, purchase: "1.000")
     .starts_with("1.000: reclaimed 3,950.00 of 5,000.00\n")
 }
+
+// The example, with 2027 closed on these sales.
+fn with_last_sales(taxable: Int, exempt: Int) -> Text {
+  sales = "\"sales\": \{\"taxable\": {taxable}, \"exempt\": {exempt}}"
+  example_text().replace(`{"year": 2027}`, `{"year": 2027, ` + sales + "}")
+}
+
+test "a year without sales closes on its estimate, and says so" {
+  input = with_last_sales(0, 0)
+  expect answer(input, false, year: 2027).lines()[..2] == [
+    "2027: repay 6,000.00",
+    "Claimed 702.00 during the year, on an estimate of 78%. There were no sales, so the estimate stands as the true share.",
+  ]
+  expect answer(input, true, year: 2027).contains(`"true_share":78.00,"no_sales":true,`)
+  expect answer(input, true).count("no_sales") == 1
+}
+
+test "a year with only exempt sales has a measured share of nothing" {
+  input = with_last_sales(0, 100)
+  expect answer(input, false, year: 2027).lines()[..2] == [
+    "2027: repay 6,702.00",
+    "Claimed 702.00 during the year, on an estimate of 78%. The true share is 0%.",
+  ]
+  expect not answer(input, true).contains("no_sales")
+}
