@@ -1,4 +1,11 @@
-import reclaim { Books, Purchase, Rounding, Rules, TaxNote, YearFigures }
+import json
+import reclaim { Books, Purchase, Rounding, Rules, Sales, TaxNote, YearFigures }
+
+const rules = Rules {
+  rounding: Rounding { places: 0, direction: :up },
+  threshold: 10,
+  periods: Map(),
+}
 
 // An id that's a run of any one character, so that it may be long, wide, invisible or unsafe.
 data LongId { filler: Char, count: u8, times: Times }
@@ -10,7 +17,6 @@ fn return_with(ids: [Text]) -> YearReturn {
 }
 
 fn return_for(purchases: [Purchase]) -> YearReturn {
-  rules = Rules { rounding: Rounding { places: 0, direction: :up }, threshold: 10, periods: Map() }
   years: List<YearFigures> = [YearFigures { year: 2024, estimate: 80 }]
   reclaim.settle(Books { rules, years, purchases }).years[0]
 }
@@ -62,4 +68,28 @@ test "a long reference widens no other row, even one that ends with a long id" {
 test "a reference can't forge a row, or send a terminal its codes" {
   expect year_return(return_for([noted("van", "a\nb\u{1b}[2J")]))
     .ends_with("ref a\u{fffd}b\u{fffd}[2J\n")
+}
+
+// Few amounts, so that zero is common, and so is a measured share that equals the estimate.
+type FewCents = Int where 0 <= it <= 2
+data SmallYear { taxable: FewCents, exempt: FewCents, estimate: Percent? }
+
+test "a share is called true only if sales measured it, and otherwise the return says why" (
+  drawn: List<SmallYear>,
+) {
+  var years = List.filled_by(drawn.size, i => YearFigures {
+    year: 2000 + i,
+    estimate: drawn[i].estimate,
+    sales: Sales { taxable: Money.units(drawn[i].taxable), exempt: Money.units(drawn[i].exempt) },
+  })
+
+  years.push(YearFigures { year: 2000 + drawn.size })
+  years[0].estimate = 50
+  for i, settled in reclaim.settle(Books { rules, years, purchases: [] }).years {
+    cents = drawn.get(i).map(year => year.taxable + year.exempt)
+    printed = year_return(settled)
+    expect printed.contains("The true share is") == (cents is some(sold) and sold > 0)
+    expect printed.contains("There were no sales") == (cents == 0)
+    expect json.encode(settled).contains("no_sales") == (cents == 0)
+  }
 }
