@@ -30,6 +30,7 @@ None.
 - The year of purchase counts as a whole year of the adjustment period, even for a late invoice.
 - Tax rates aren't asked for, since each purchase gives the tax on its invoice.
 - In a year with no sales at all, the estimate stands as the true share, and assets are adjusted by it.
+  Only that year's return says so. An open year doesn't have `no_sales`.
 - Ids, kinds and notes' references are compared exactly, so "van", "Van" and "van " are three purchases.
 - One set of rules covers all the books' years, so changing the threshold, the rounding or a period
   restates the settled ones, with no warning. A new period can be given as a new kind of asset.

@@ -51,6 +51,8 @@ even in quotes or with an exponent, so `6.000` is never read as six. Write six t
 ## How it's worked out
 1. **Provisional.** A purchase reclaims its use's share of its tax, with the estimate for mixed use.
 2. **Settlement.** The true share is taxable sales ÷ all sales. The claim is corrected to that.
+   If the sales are 0 and 0, the year still closes, and its estimate stands as the true share. Its
+   return says so, and has `no_sales`, which is true. Other years' JSON lacks that field.
 3. **Yearly use.** In each later year of an asset's period, its share is compared with the settled
    one. If the change passes the threshold, the adjustment is tax × change ÷ period.
 4. **Sale.** The years after the sale count as 100% if it was taxable and 0% if it was exempt. They
@@ -141,7 +143,7 @@ them as a `json.RawJson`, and give its `text()` to `read_books`.
 - A purchase's lines are in date order, and in the order above within a year. After each one, the
   total reclaimed is between zero and the tax after the notes so far.
 - A year's true share is its taxable sales ÷ all its sales, rounded by the supplied rule. If it had no
-  sales at all, its estimate stands.
+  sales at all, its estimate stands, and just then it has `no_sales`.
 - A purchase that's booked on time is claimed by its intended use and, once its year is closed, settled
   by its real use. Mixed use is claimed on the estimate, and settled at the true share.
 - No line is dated before its purchase's booked year. None but a note's or a late invoice's is dated

@@ -53,8 +53,9 @@ pub data Report { years: List<YearReturn>, histories: List<History> }
 pub type YearReturn {
   pub readonly year: Year,
   pub readonly estimate: Percent,
-  pub readonly true_share: Percent?,  // none while the year is open
-  pub readonly provisional: Money,    // claimed during the year, on its own purchases
+  pub readonly true_share: Percent?,    // none while the year is open
+  pub readonly no_sales: Bool = false,  // nothing was sold, so the true share is the estimate
+  pub readonly provisional: Money,      // claimed during the year, on its own purchases
   // at its end: an extra claim if positive, a repayment if negative
   pub readonly correction: Money,
   pub readonly amendments: Money,  // from its notes and late invoices
@@ -67,7 +68,7 @@ pub type YearReturn {
       .sum(line => line.amount)
   claim @provisional + @correction + @amendments == @lines.sum(line => line.amount)
 
-pub YearReturn is Json
+pub YearReturn is Json { omits_defaults = true }
 
 // Reads books as the command does. Don't use `json.decode`, which skips a name that it doesn't
 // know, since a misspelled "sold" or "tax_charged" would then change the return.
@@ -168,12 +169,21 @@ fn gather(histories: [History], years: [TaxYear]) -> List<YearReturn> {
 }
 
 fn YearReturn.new(tax_year: TaxYear) -> YearReturn {
-  TaxYear { year, estimate, true_share } = tax_year
-  YearReturn { year, estimate, true_share, provisional: 0, correction: 0, amendments: 0, lines: [] }
+  TaxYear { year, estimate, true_share, no_sales } = tax_year
+  YearReturn {
+    year,
+    estimate,
+    true_share,
+    no_sales,
+    provisional: 0,
+    correction: 0,
+    amendments: 0,
+    lines: [],
+  }
 }
 
 internal spec fn YearReturn.tax_year(self) -> TaxYear {
-  TaxYear { year: @year, estimate: @estimate, true_share: @true_share }
+  TaxYear { year: @year, estimate: @estimate, true_share: @true_share, no_sales: @no_sales }
 }
 
 fn YearReturn.add(edit self, take line: Line) {

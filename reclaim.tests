@@ -70,6 +70,11 @@ test "debit notes count toward the most tax that fits, and credit notes don't" {
   expect totals_of([Purchase { ..largest, tax_notes: [debit, credit, again] }]) fails :too_much_tax
 }
 
+test "a saved return reads back, whether or not its year had sales" (plan: Plan) {
+  returns = settle(plan.books()).years
+  expect json.decode_strict<List<YearReturn>>(json.encode(returns)) == returns
+}
+
 fn as_modeled(line: Line) -> ModelLine {
   // This names every field, so that a new one can't be left out of the comparison.
   Line {
@@ -113,6 +118,7 @@ test "the report agrees with a plain model" (plan: Plan) {
     expect each.lines.map(as_modeled) == expected
     expect each.estimate.units == model.estimate_in(each.year, books)
     expect each.true_share?.units == model.true_share_in(each.year, books)
+    expect each.no_sales == model.has_no_sales(each.year, books)
     expect each.provisional.units == cents_for(expected, ["provisional"])
     expect each.correction.units == cents_for(expected, ["settlement", "yearly_use", "sale"])
     expect each.amendments.units

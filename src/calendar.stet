@@ -8,8 +8,9 @@ import ./shares { Rounding, Sales }
 // With no sales it's still open, which only the last year may be.
 pub data YearFigures { year: Year, estimate: Percent? = none, sales: Sales? = none }
 
-// `true_share` is none while the year is open.
-pub data TaxYear { year: Year, estimate: Percent, true_share: Percent? }
+// `true_share` is none while the year is open. If it closed with `no_sales`, that's just its
+// estimate.
+pub data TaxYear { year: Year, estimate: Percent, true_share: Percent?, no_sales: Bool = false }
 
 pub fn tax_years(figures: [YearFigures], rounding: Rounding) -> List<TaxYear> {
   claim succeeds == is_complete(figures)
@@ -20,8 +21,14 @@ pub fn tax_years(figures: [YearFigures], rounding: Rounding) -> List<TaxYear> {
     invariant is_run(years) and come_from(years, figures[..at], rounding)
 
     estimate = estimate_for(entry, years.last())
-    true_share = entry.sales.map(sales => shares.true_share(sales, rounding) else estimate)
-    years.push(TaxYear { year: entry.year, estimate, true_share })
+    var year = TaxYear { year: entry.year, estimate, true_share: none }
+    if entry.sales is some(sales) {
+      measured = shares.true_share(sales, rounding)
+      year.true_share = measured else estimate
+      year.no_sales = measured is none
+    }
+
+    years.push(year)
   }
 
   years
@@ -67,8 +74,8 @@ pub spec fn come_from(years: [TaxYear], figures: [YearFigures], rounding: Roundi
 }
 
 spec fn has_true_share(year: TaxYear, final_sales: Sales?, rounding: Rounding) -> Bool {
-  sales = final_sales else return year.true_share is none
+  sales = final_sales else return year.true_share is none and not year.no_sales
   share = year.true_share else return false
-  if sales.taxable == 0 and sales.exempt == 0 { return share == year.estimate }
-  shares.is_true_share(share, sales, rounding)
+  if sales.taxable == 0 and sales.exempt == 0 { return share == year.estimate and year.no_sales }
+  shares.is_true_share(share, sales, rounding) and not year.no_sales
 }

@@ -186,6 +186,10 @@ pub fn estimate_in(year: Int, books: Books) -> Int {
   true_share_in(year - 1, books) else panic("the year before is closed")
 }
 
+pub fn has_no_sales(year: Int, books: Books) -> Bool {
+  books.years.any(each => each.year == year and each.sales == Sales { taxable: 0, exempt: 0 })
+}
+
 // Counts up through the allowed shares until the next one would be too high.
 pub fn true_share_in(year: Int, books: Books) -> Int? {
   figures = try books.years.first_where(each => each.year == year)

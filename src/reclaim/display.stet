@@ -23,6 +23,10 @@ fn basis(year: YearReturn) -> Text {
   claimed =
     "Claimed {money(year.provisional)} during the year, on an estimate of {percent(year.estimate)}."
   share = year.true_share else return claimed
+  if year.no_sales {
+    return "{claimed} There were no sales, so the estimate stands as the true share."
+  }
+
   "{claimed} The true share is {percent(share)}."
 }
 
