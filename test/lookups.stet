@@ -1,4 +1,5 @@
 // Settles large books as a caller would, and looks up every purchase by its id.
+import random
 import reclaim { Books, Purchase, Rounding, Rules, Sales, YearFigures }
 
 const count = 400_000
@@ -34,6 +35,17 @@ fn check_lookups(id_of: fn(Int) -> Text, numbers: [Int]) {
   }
 }
 
+// A lookup mustn't depend on the one before it, on the ids being sorted, or on where they differ.
+// One that finds nothing has to be as quick.
 fn main() {
-  check_lookups(invoice_id, List.filled_by(count + 1, i => count - i))
+  last_to_first = List.filled_by(count + 1, i => count - i)
+  var shuffled = List.filled_by(2 * count, i => i), rng = random.new(1)
+  rng.shuffle(edit shuffled)
+
+  padding = "x".repeat(40)
+  for numbers in [last_to_first, shuffled] {
+    check_lookups(invoice_id, numbers)
+    check_lookups(number => "{number}", numbers)
+    check_lookups(number => "{padding}{number}{padding}", numbers)
+  }
 }
