@@ -119,6 +119,14 @@ and write `import acme/reclaim`. [reclaim.stet](reclaim.stet) has all that it of
 has a return for each year and a history for each purchase. The library reads no files and keeps no
 state. [examples/van.stet](examples/van.stet) is a short program that calls it.
 
+**To look up a purchase,** settle the books once, and ask the report:
+
+    if report.history_of("forklift") is some(history) { Console.print("{history.reclaimed()}") }
+
+The report keeps an index of ids, so a lookup is as quick in large books as in small ones, in any order.
+`report.histories` lists them all, in the order of the purchases. A report is read-only, so that its
+index stays right. To sort or change its lists, copy them.
+
 **To read books from JSON,** use `read_books`, as [examples/corrections.stet](examples/corrections.stet) does:
 
     report = reclaim.settle(reclaim.read_books(source))
@@ -188,6 +196,7 @@ the command prints, with its options and exit codes. Generated books are also co
 model, field by field, and a script checks the JSON for 100,000 purchases, for the longest period and
 for 200,000 notes on one purchase, with and without a cap. Two more add the library to a new project,
 and call it from there. One of those checks that the caller accepts the same books as the command.
+The last times looking up each of 400,000 purchases.
 
 **Checked at run time:** the ranges of numbers, and that no purchase's id or kind and no note's
 reference is blank, as they're read or as a caller builds them.

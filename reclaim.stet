@@ -48,7 +48,14 @@ pub type Points = amounts.Points
 pub type Percent = amounts.Percent
 
 // The same lines twice: by year, and by purchase.
-pub data Report { years: List<YearReturn>, histories: List<History> }
+pub type Report {
+  pub readonly years: List<YearReturn>,
+  pub readonly histories: List<History>,  // in the order of the purchases
+  positions: Map<Text, Size>,             // of each purchase's history, by its id
+}
+  claim guarantees.finds_every_history(@positions, @histories)
+
+pub Report is Equal
 
 pub type YearReturn {
   pub readonly year: Year,
@@ -88,9 +95,9 @@ pub fn settle(books: Books) -> Report fails Problem {
 
   years = calendar.tax_years(books.years, books.rules.rounding)
   check_total_tax(books.purchases)
-  histories = follow_purchases(books, years)
+  (histories, positions) = follow_purchases(books, years)
   prove headroom.all_peaks(histories) <= validity.total_tax(books.purchases)
-  Report { years: gather(histories, years), histories }
+  Report { years: gather(histories, years), histories, positions }
 }
 
 pub fn Report.return_for(self, year: Int) -> read YearReturn? {
@@ -100,11 +107,12 @@ pub fn Report.return_for(self, year: Int) -> read YearReturn? {
   @years.first_where(each => each.year == year)
 }
 
+// It's as quick for large books as for small ones.
 pub fn Report.history_of(self, purchase_id: Str) -> read History? {
   claim (result is none) == @histories.all(each => each.purchase != purchase_id)
   claim if result is some(found) { found.purchase == purchase_id and @histories.has(found) }
 
-  @histories.first_where(each => each.purchase == purchase_id)
+  @histories[try @positions.get(purchase_id)]
 }
 
 // No year's total can be further from zero than all the tax and debit notes together, so it's

@@ -75,6 +75,14 @@ test "a saved return reads back, whether or not its year had sales" (plan: Plan)
   expect json.decode_strict<List<YearReturn>>(json.encode(returns)) == returns
 }
 
+test "histories are in the purchases' order, and each is found by its id" (plan: Plan) {
+  books = plan.books()
+  report = settle(books)
+  expect report.histories.map(each => each.purchase) == books.purchases.map(each => each.id)
+  for history in report.histories { expect report.history_of(history.purchase) == history }
+  expect report.history_of("purchase") is none
+}
+
 fn as_modeled(line: Line) -> ModelLine {
   // This names every field, so that a new one can't be left out of the comparison.
   Line {

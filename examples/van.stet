@@ -30,3 +30,9 @@ fn main() {
 test "the van's first year is a repayment, and its second an extra claim" {
   expect reclaim.settle(van_books()).years.map(year => "{year.correction}") == ["-500.00", "700.00"]
 }
+
+test "a caller can compare reports" {
+  report = reclaim.settle(van_books())
+  expect report == reclaim.settle(van_books())
+  expect report != reclaim.settle(Books { ..van_books(), purchases: [] })
+}

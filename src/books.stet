@@ -21,8 +21,9 @@ pub data Rules {
   periods: Map<Text, Period>,  // for each kind of asset
 }
 
-// Checks every purchase, and follows it through the years.
-pub fn follow_purchases(books: Books, years: [TaxYear]) -> List<History> {
+// Checks every purchase, and follows it through the years. The Map has each history's position, by
+// its purchase's id.
+pub fn follow_purchases(books: Books, years: [TaxYear]) -> (List<History>, Map<Text, Size>) {
   proved require calendar.is_run(years)
   proved require validity.total_tax(books.purchases) <= Int.max_value()
 
@@ -30,23 +31,22 @@ pub fn follow_purchases(books: Books, years: [TaxYear]) -> List<History> {
 
   claim succeeds
     == validity.are_good_purchases(books.purchases, books.rules, first_year, years.size)
-  claim if succeeds { guarantees.all_hold(result, books, years) }
+  claim if succeeds { guarantees.all_hold(result.0, books, years) }
+  claim if succeeds { guarantees.finds_every_history(result.1, result.0) }
 
-  var histories = List<History>(), ids = Set<Str>()
+  positions = positions_until_repeat(books.purchases)
+  var histories = List<History>()
   for at, purchase in books.purchases {
-    // No purchase so far is mistaken, and `ids` has just their ids.
+    // No purchase so far is mistaken.
     invariant validity.are_good_purchases(
       books.purchases[..at],
       books.rules,
       first_year,
       years.size,
     )
-    invariant every id: Str {
-      ids.has(id) == books.purchases[..at].any(each => each.id == id)
-    }
+    invariant at <= positions.size
 
-    if ids.has(purchase.id) { fail Problem.in_purchase(purchase.id, :repeated_id) }
-    ids.add(purchase.id)
+    if at == positions.size { fail Problem.in_purchase(purchase.id, :repeated_id) }
 
     history = checked_history(purchase, books.rules, years) catch mistake {
       fail Problem.in_purchase(purchase.id, mistake)
@@ -55,7 +55,25 @@ pub fn follow_purchases(books: Books, years: [TaxYear]) -> List<History> {
     histories.push(history)
   }
 
-  histories
+  (histories, positions)
+}
+
+// Each id's position, for the purchases before the first one that repeats an id. On large books,
+// filling the Map in a loop of its own is quicker than filling it as they're followed.
+fn positions_until_repeat(purchases: [Purchase]) -> Map<Text, Size> {
+  claim result.size <= purchases.size
+  claim every i in 0..result.size { result.get(purchases[i].id) == i }
+  claim every id, at in result { at < result.size and purchases[at].id == id }
+  claim if purchases.get(result.size) is some(next) { result.has(next.id) }
+
+  var positions = Map<Text, Size>()
+  positions.reserve(purchases.size)
+  for at, purchase in purchases {
+    if positions.has(purchase.id) { break }
+    positions[purchase.id] = at
+  }
+
+  positions
 }
 
 fn checked_history(purchase: Purchase, rules: Rules, years: [TaxYear]) -> History {

@@ -17,7 +17,7 @@ fn histories_of(purchases: [Purchase]) -> List<History> {
     true_share: Percent.units(9000 - 1000 * i),
   })
 
-  follow_purchases(Books { rules, years: [], purchases }, years)
+  follow_purchases(Books { rules, years: [], purchases }, years).0
 }
 
 fn van_changed_in(years: [Year]) -> Purchase {
@@ -35,6 +35,12 @@ test "each purchase is followed from its own year, for its own kind's period" {
 
 test "an invoice can't be claimed twice" {
   expect histories_of([van, Purchase { ..van, year: 2026 }]) fails :in_purchase("van", :repeated_id)
+}
+
+test "the first purchase with a mistake is named, whether or not that's a repeated id" {
+  boat = Purchase { ..van, id: "boat", asset: "boat" }
+  expect histories_of([van, boat, van]) fails :in_purchase("boat", :unknown_kind(_))
+  expect histories_of([van, van, boat]) fails :in_purchase("van", :repeated_id)
 }
 
 test "an asset needs a period" {
