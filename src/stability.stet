@@ -186,14 +186,20 @@ pub proof fn every_cap_is_shown(books: Books, without_cap: Books, at: Size) {
   require has_it_without_cap(without_cap, books, at)
 
   claim if settle(books) returns first and settle(without_cap) returns second {
-    lines = first.histories[at].lines
-    usual = second.histories[at].lines
-    lines.size == usual.size and every i in 0..lines.size {
-      if lines[i].amount == usual[i].amount {
-        lines[i].uncapped is none
-      } else {
-        lines[i].uncapped == usual[i].amount
-      }
+    shows_caps(first.histories[at].lines, second.histories[at].lines)
+  }
+
+  if settle(books) returns first and settle(without_cap) returns second {
+    same_but_for_cap(books, first, without_cap, second, at)
+  }
+}
+
+spec fn shows_caps(lines: [Line], usual: [Line]) -> Bool {
+  lines.size == usual.size and every i in 0..lines.size {
+    if lines[i].amount == usual[i].amount {
+      lines[i].uncapped is none
+    } else {
+      lines[i].uncapped == usual[i].amount
     }
   }
 }

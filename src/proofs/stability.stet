@@ -1,4 +1,4 @@
-// Why the laws of rules 7 and 8 hold. They follow from the claims of `settle`, which fix every
+// Why the laws of rules 7, 8 and 11 hold. They follow from the claims of `settle`, which fix every
 // line.
 part of stability
 
@@ -172,8 +172,8 @@ spec fn last_closed(until: Cutoff) -> Int {
   if until.is_closed { until.last } else { until.last - 1 }
 }
 
-// Two purchases whose years and uses agree up to the cutoff.
-spec fn are_used_alike(a: Followed, b: Followed, until: Cutoff) -> Bool {
+// Two purchases whose years and uses agree up to the cutoff, though their sales' caps may differ.
+spec fn have_same_uses(a: Followed, b: Followed, until: Cutoff) -> Bool {
   if not (is_sound(a) and is_sound(b)) { return false }
   at = until.last - a.years[0].year
   closed = last_closed(until) - a.years[0].year + 1
@@ -183,6 +183,21 @@ spec fn are_used_alike(a: Followed, b: Followed, until: Cutoff) -> Bool {
     and a.years[at].estimate == b.years[at].estimate
     and a.rules.threshold == b.rules.threshold
     and starts_alike(a.purchase, a.rules, b.purchase, b.rules)
+    and has_uses_of(a.purchase, b.purchase, last_closed(until))
+    and has_uses_of(b.purchase, a.purchase, last_closed(until))
+}
+
+// Like `has_events_of`, but it leaves out the sale's tax charged.
+spec fn has_uses_of(purchase: Purchase, other: Purchase, last: Int) -> Bool {
+  other.use_changes.all(change => change.year > last or purchase.use_changes.has(change))
+    and if other.sold is some(sale) and sale.year <= last {
+      purchase.sold is some(own) and own.year == sale.year and own.treatment == sale.treatment
+    }
+}
+
+// Their caps agree too.
+spec fn are_used_alike(a: Followed, b: Followed, until: Cutoff) -> Bool {
+  have_same_uses(a, b, until)
     and has_events_of(a.purchase, b.purchase, last_closed(until))
     and has_events_of(b.purchase, a.purchase, last_closed(until))
 }
@@ -198,7 +213,7 @@ spec fn are_twins(a: Followed, b: Followed, until: Cutoff) -> Bool {
 // No year has two changes of use, so their order doesn't matter.
 proof fn same_use(a: Purchase, b: Purchase, end: Int, last: Int, year: Int) {
   require validity.has_good_changes(a, end) and a.use == b.use and year <= last
-  require has_events_of(a, b, last) and has_events_of(b, a, last)
+  require has_uses_of(a, b, last) and has_uses_of(b, a, last)
 
   claim a.use_in(year) == b.use_in(year)
 }
@@ -232,7 +247,7 @@ proof fn same_trace(
   until: Cutoff,
   i: Int,
 ) {
-  require are_used_alike(a, b, until) and has_course(a, a_steps) and has_course(b, b_steps)
+  require have_same_uses(a, b, until) and has_course(a, a_steps) and has_course(b, b_steps)
   require 0 <= i < a_steps.size and place(a_steps[i].year, a_steps[i].reason) <= last_place(until)
 
   claim i < b_steps.size and is_traced_alike(a_steps[i], b_steps[i])
@@ -764,4 +779,132 @@ proof fn ends_at_last_step(followed: Followed) {
   )
   history.notes_add_up(lines, entries, lines.size)
   prove followed.history.reclaimed() == lines[lines.size - 1].total
+}
+
+// Both have the same shares at each step, so their lines are merged alike, and have the same
+// amounts before any cap. Those are the amounts of the one that has none.
+proof fn same_but_for_cap(
+  books: Books,
+  first: Report,
+  without_cap: Books,
+  second: Report,
+  at: Size,
+) {
+  require is_report_of(first, books) and is_report_of(second, without_cap)
+  require validity.are_good(books) and validity.are_good(without_cap)
+  require has_it_without_cap(without_cap, books, at)
+
+  claim shows_caps(first.histories[at].lines, second.histories[at].lines)
+
+  years = tax_years_of(first)
+  same_tax_years(
+    years,
+    books.years,
+    tax_years_of(second),
+    without_cap.years,
+    books.rules.rounding,
+    years.size,
+  )
+
+  report_is_sound(first, books)
+  report_is_sound(second, without_cap)
+  a = followed_at(first, books, at)
+  b = followed_at(second, without_cap, at)
+  prove is_sound(a) and is_sound(b) and a.years == b.years
+  until = Cutoff { last: years[0].year + years.size - 1, is_closed: true }
+  prove have_same_uses(a, b, until)
+  same_entries_but_for_cap(a, b, until)
+  prove every line in b.history.lines { line.uncapped is none }
+  same_usual_amounts(
+    a.history.lines,
+    entries_of(a),
+    b.history.lines,
+    entries_of(b),
+    a.history.lines.size,
+  )
+}
+
+spec fn have_same_shares(a: [Step], b: [Step]) -> Bool {
+  a.size == b.size
+    and every i in 0..a.size { a[i].year == b[i].year and a[i].shares == b[i].shares }
+}
+
+spec fn differ_only_in_cap(a: Entries, b: Entries) -> Bool {
+  a.invoiced == b.invoiced
+    and a.period == b.period
+    and a.notes == b.notes
+    and a.late_in == b.late_in
+    and have_same_shares(a.steps, b.steps)
+}
+
+proof fn same_shares(a: Followed, b: Followed, until: Cutoff, i: Int) {
+  spec a_steps = course_of(a)
+  spec b_steps = course_of(b)
+
+  require have_same_uses(a, b, until) and 0 <= i < a_steps.size
+  require until.is_closed and until.last == a.years[0].year + a.years.size - 1
+
+  claim i < b_steps.size
+    and a_steps[i].year == b_steps[i].year
+    and a_steps[i].shares == b_steps[i].shares
+
+  decreases i
+
+  period = a.history.period
+  years = a.years[a.purchase.year - a.years[0].year..]
+  history.course_is_in_order(a_steps, a.purchase, years, period, a.rules.threshold)
+  same_trace(a, a_steps, b, b_steps, until, i)
+  if i >= 2 { same_shares(a, b, until, i - 1) }
+  prove guarantees.adjusts_past_threshold(a_steps, period, a.rules.threshold)
+    and guarantees.adjusts_past_threshold(b_steps, period, a.rules.threshold)
+}
+
+proof fn same_entries_but_for_cap(a: Followed, b: Followed, until: Cutoff) {
+  require have_same_uses(a, b, until)
+    and a.years == b.years
+    and is_without_cap(b.purchase, a.purchase)
+  require until.is_closed and until.last == a.years[0].year + a.years.size - 1
+
+  claim differ_only_in_cap(entries_of(a), entries_of(b))
+
+  a_steps = course_of(a)
+  b_steps = course_of(b)
+  prove every i in 0..a_steps.size {
+    i < b_steps.size
+      and a_steps[i].year == b_steps[i].year
+      and a_steps[i].shares == b_steps[i].shares
+  } by {
+    same_shares(a, b, until, i)
+  }
+
+  if b_steps.size > 0 { same_shares(b, a, until, b_steps.size - 1) }
+  prove have_same_shares(a_steps, b_steps)
+  prove a.history.period == b.history.period
+  booked = booked_in(a.purchase)
+  prove a_steps.find_last_where(step => step.year < booked)
+    == b_steps.find_last_where(step => step.year < booked)
+}
+
+proof fn same_usual_amounts(
+  a: [Line],
+  a_entries: Entries,
+  b: [Line],
+  b_entries: Entries,
+  count: Int,
+) {
+  require guarantees.shows_everything(a, a_entries) and guarantees.shows_everything(b, b_entries)
+  require differ_only_in_cap(a_entries, b_entries) and 0 <= count <= a.size
+  require every line in b { line.uncapped is none }
+
+  claim note_count(a[..count]) == note_count(b[..count])
+  claim every i in 0..count { guarantees.shows_cap(a[i], b[i].amount.units) }
+
+  if count > 0 {
+    i = count - 1
+    same_usual_amounts(a, a_entries, b, b_entries, i)
+    history.line_is_right(a, a_entries, i)
+    history.line_is_right(b, b_entries, i)
+    prove is_note(a[i].reason) == is_note(b[i].reason)
+    prove guarantees.shows_cap(a[i], b[i].amount.units)
+  }
 }
