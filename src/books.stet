@@ -44,6 +44,8 @@ pub fn follow_purchases(books: Books, years: [TaxYear]) -> (List<History>, Map<T
       first_year,
       years.size,
     )
+
+    // The loop never gets past the first repeated id, which is where `positions` stops.
     invariant at <= positions.size
 
     if at == positions.size { fail Problem.in_purchase(purchase.id, :repeated_id) }

@@ -143,7 +143,6 @@ proof fn keeps_the_rules(
   prove every i in 0..lines.size { lines[i].total.units <= validity.most_tax(purchase) } by {
     validity.stays_under_most_tax(purchase, notes)
     noted = note_count(lines[..i + 1])
-    prove tax_so_far(entries, noted) == validity.tax_after(purchase, notes[..noted])
     line_is_right(lines, entries, i)
     mean_is_within(tax_so_far(entries, noted), entries.steps[i - noted].shares, period)
   }

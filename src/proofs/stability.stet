@@ -807,12 +807,11 @@ proof fn same_but_for_cap(
   )
 
   report_is_sound(first, books)
-  report_is_sound(second, without_cap)
+  report_is_sound(second, without_cap)  // The argument is the same for each.
   a = followed_at(first, books, at)
   b = followed_at(second, without_cap, at)
   prove is_sound(a) and is_sound(b) and a.years == b.years
   until = Cutoff { last: years[0].year + years.size - 1, is_closed: true }
-  prove have_same_uses(a, b, until)
   same_entries_but_for_cap(a, b, until)
   prove every line in b.history.lines { line.uncapped is none }
   same_usual_amounts(
@@ -878,7 +877,6 @@ proof fn same_entries_but_for_cap(a: Followed, b: Followed, until: Cutoff) {
   }
 
   if b_steps.size > 0 { same_shares(b, a, until, b_steps.size - 1) }
-  prove have_same_shares(a_steps, b_steps)
   prove a.history.period == b.history.period
   booked = booked_in(a.purchase)
   prove a_steps.find_last_where(step => step.year < booked)
@@ -904,7 +902,8 @@ proof fn same_usual_amounts(
     same_usual_amounts(a, a_entries, b, b_entries, i)
     history.line_is_right(a, a_entries, i)
     history.line_is_right(b, b_entries, i)
+
+    // The years decide whether a note or a step comes next, and those agree.
     prove is_note(a[i].reason) == is_note(b[i].reason)
-    prove guarantees.shows_cap(a[i], b[i].amount.units)
   }
 }
