@@ -25,6 +25,7 @@ reclaimed on that purchase so far. The forklift's 8 points don't pass the thresh
 line is for nothing. Add `--json` to print JSON, and give `-` to read standard input. The exit code
 is 1 if the books are refused or lack what you asked for, 2 for a wrong option or a file that can't
 be read, and 3 if output was lost. If its reader stops early, as `head` does, SIGPIPE ends it (141).
+A repeated option takes its last value, so `--year 2025 --year 2026` prints only 2026.
 
 ## The books
 [examples/wholesaler.json](examples/wholesaler.json) has every field but the last three. Amounts and
@@ -82,6 +83,7 @@ The -670.00 is the return's third total, `amendments`. It's owed on top of the h
 - **A note** has one line, even if it's for 0.00. It changes the tax and no share, so later lines use
   the changed tax. No threshold applies, and it counts after the period and after a sale. Notes apply
   by year, and then as listed. In JSON, only their lines have a `ref` and a `tax`.
+- **List new notes last.** One that's listed ahead of another of the same year can change that one's line.
 - **A late invoice** has no line before its booked year. There, one line claims all that would have
   stood reclaimed at the end of the year before, and it then goes on as usual.
 - Within a year, a purchase's lines run: provisional or late invoice, notes, settlement or yearly use,

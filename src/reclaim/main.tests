@@ -104,6 +104,15 @@ test "--year prints one return" with scenarios {
   })
 }
 
+test "a repeated option takes its last value" with scenarios {
+  with_tool(() => {
+    expect run_command("books.json --year 2025 --year 2026")
+      == run_command("books.json --year 2026")
+    expect run_command("books.json --purchase audit --purchase stock")
+      == run_command("books.json --purchase stock")
+  })
+}
+
 test "--purchase prints one history" with scenarios {
   with_tool(() => {
     expect run_command("books.json --purchase forklift").stdout == """
