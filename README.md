@@ -134,10 +134,10 @@ index stays right. To sort or change its lists, copy them.
     report = reclaim.settle(reclaim.read_books(source))
 
 The command runs that same line, so it accepts and refuses just the same books. `source` is text or
-bytes. `read_books` fails with a `json.Error` that says where and why. A mistake that takes more than one
-field to see, such as a repeated id, is then refused by `settle`.
+bytes. `read_books` fails with a `json.Error` that says where and why, if a name is unknown or a value
+is malformed. `settle` refuses the other mistakes, such as a repeated id, so books have to pass both.
 
-**Don't read books with `json.decode`, `json.try_decode` or another of json's `decode` methods,** even as
+**Don't read books with `json.decode`, `json.try_decode`, or a Node's or a RawJson's `decode`,** even as
 part of a type of your own. They skip a name that they don't know, so with `"tax_charge"` in place of
 `"tax_charged"`, a sale loses its cap with no warning. If the books are inside a larger document, keep
 them as a `json.RawJson`, and give its `text()` to `read_books`.
@@ -193,12 +193,13 @@ were, in the same order. The library keeps no state, so it can't tell if you don
 The proofs stop at the library's edge, from a `Books` to a `Report`. They assume that memory doesn't
 run out, and they say that the program follows NOTES.md, not that NOTES.md suits your country.
 
-**Only tested:** which mistake a refusal names, and its words; reading and writing JSON; and all that
-the command prints, with its options and exit codes. Generated books are also compared with a plain
-model, field by field, and a script checks the JSON for 100,000 purchases, for the longest period and
-for 200,000 notes on one purchase, with and without a cap. Two more add the library to a new project,
-and call it from there. One of those checks that the caller accepts the same books as the command.
-The last times looking up each of 400,000 purchases.
+**Only tested:** which mistake a refusal names, and its words; reading and writing JSON, with the limit
+of two digits after the point; how quick a lookup is; and all that the command prints, with its options
+and exit codes. Generated books are also compared with a plain model, field by field, and a script
+checks the JSON for 100,000 purchases, for the longest period and for 200,000 notes on one purchase,
+with and without a cap. Two more add the library to a new project, and call it from there. One of those
+checks that the caller accepts the same books as the command. A last script times looking up each of
+400,000 purchases.
 
 **Checked at run time:** the ranges of numbers, and that no purchase's id or kind and no note's
 reference is blank, as they're read or as a caller builds them.

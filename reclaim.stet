@@ -109,6 +109,7 @@ pub fn Report.return_for(self, year: Int) -> read YearReturn? {
 
 // It's as quick for large books as for small ones.
 pub fn Report.history_of(self, purchase_id: Str) -> read History? {
+  claim never panics
   claim (result is none) == @histories.all(each => each.purchase != purchase_id)
   claim if result is some(found) { found.purchase == purchase_id and @histories.has(found) }
 
