@@ -19,7 +19,10 @@ Options is cli.Cli {
   file as "BOOKS", year as "--year YEAR", purchase as "--purchase ID"
 }
 
-fn answer(input: [u8], as_json: Bool, year: Year? = none, purchase: Str? = none) -> Text {
+pub type Format = text | json
+
+pub fn answer(input: [u8], format: Format, year: Year? = none, purchase: Str? = none) -> Text {
+  as_json = format is :json
   settled = reclaim.settle(reclaim.read_books(input))
   if year is some(wanted) {
     found = settled.return_for(wanted) else fail NotInBooks.year(wanted)
@@ -53,9 +56,8 @@ fn stop(exit_code: u8, message: Str) -> u8 {
 fn main() -> u8 {
   options = cli.read<Options>("reclaim") catch e { return cli.report(e) }
   input = io.reader_or_stdin(options.file.path()).read_all() catch e { return stop(2, "{e}") }
-  output = answer(input, options.json, options.year, options.purchase) catch e {
-    return stop(1, "{e}")
-  }
+  format: Format = if options.json { :json } else { :text }
+  output = answer(input, format, options.year, options.purchase) catch e { return stop(1, "{e}") }
 
   io.with_stdout(add => add(output)) catch e { return stop(3, "the output is incomplete: {e}") }
   0
