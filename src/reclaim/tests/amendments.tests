@@ -1,7 +1,7 @@
 // Credit notes, debit notes and late invoices. Those that meet a cap are in caps.tests.
 import server/scenarios { run_command }
 import ../main { stopped_with, with_command }
-import ./example { wholesaler }
+import ./example { Example, wholesaler }
 
 test "a credit note lowers the tax for the rest of its year, and is the same while that's open" {
   input = wholesaler().with_notes("forklift", `{"ref": "CN-1", "year": 2026, "tax": -1000}`)
@@ -130,4 +130,18 @@ test "a late invoice comes before its year's notes and yearly use" {
 
   expect input.replacing(`"CN-5", "year": 2025`, `"CN-5", "year": 2024`).refusal()
     == `purchase "racking": note "CN-5": it's dated 2024, before the invoice was booked`
+}
+
+test "a late invoice goes by the real use, and its year's heading leaves it out" {
+  (before_purchases, _) = wholesaler().text.cut_text(`"purchases"`)
+  audit = `{"id": "audit", "year": 2024, "tax": 1250.50, "use": "mixed"}`
+  input = Example { text: "{before_purchases}\"purchases\": [{audit}]}" }.with_fields(
+    "audit",
+    `"booked": 2025, "use_changes": [{"year": 2024, "use": {"measured": 25}}]`,
+  )
+
+  expect input.rows_of("audit") == ["2025 audit late invoice 0% 25% 312.63 312.63"]
+  printed = input.answer(:text, year: 2025).lines()
+  expect printed[0] == "2025: nothing to repay or claim"
+  expect printed[2] == "Notes and late invoices: 312.63."
 }

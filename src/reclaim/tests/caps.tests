@@ -140,3 +140,23 @@ test "a capped row ends with that, even after a long id" {
     .answer(:text, purchase: id)
     .ends_with("5,410.00  tax 1,000.00, ref DN-1  {id}  capped from 790.00\n")
 }
+
+test "a cap and a change of use do nothing once the period is over" {
+  input = wholesaler()
+    .replacing(`"equipment": 5`, `"equipment": 2`)
+    .with_tax_charged("0")
+    .with_fields("forklift", `"use_changes": [{"year": 2026, "use": "exempt"}]`)
+  expect input.rows_of("forklift")[2..] == ["2025 forklift yearly use 70% 55% -450.00 3,750.00"]
+  expect not input.answer(:json).contains("uncapped")
+  expect input.answer(:text, year: 2026).starts_with("2026: repay 6,000.00\n")
+}
+
+test "a cap's rounding may move a small note by a cent, either way" {
+  first = `{"ref": "CN-1", "year": 2027, "tax": -0.02}`
+  second = `{"ref": "CN-2", "year": 2027, "tax": -0.01}`
+  input = wholesaler().with_tax_charged("0").with_notes("forklift", "{first}, {second}")
+  expect input.rows_of("forklift")[5..] == [
+    "2027 forklift credit note 0% 79% -0.01 4,019.99 tax -0.02, ref CN-1 capped from -0.02",
+    "2027 forklift credit note 0% 79% -0.01 4,019.98 tax -0.01, ref CN-2 capped from 0.00",
+  ]
+}

@@ -45,6 +45,31 @@ test "wrong books are refused with the reason, and nothing is printed" with scen
   })
 }
 
+test "of a purchase's several mistakes, only the first is named" {
+  changes = `"use_changes": [{"year": 2023, "use": "mixed"}]`
+  var input = wholesaler()
+    .with_notes("forklift", `{"ref": "N", "year": 2026, "tax": 0}`)
+    .with_fields("forklift", `"booked": 2022, ` + changes)
+    .replacing(`2026, "treatment"`, `2062, "treatment"`)
+    .replacing(`"asset": "equipment"`, `"asset": "boat"`)
+    .replacing(`"forklift",`, `"audit" ,`)
+  expect input.refusal() == `purchase "audit": another purchase has the same id`
+
+  // Each mends one mistake, and gives the refusal that then comes to light.
+  for (wrong, right, next) in [
+    (`"audit" ,`, `"forklift",`, `the rules have no period for an asset of the kind "boat"`),
+    ("boat", "equipment", "it's sold or changes use in 2023, before it was bought"),
+    ("2023", "2025", "2062 isn't one of the books' years"),
+    ("2062", "2026", "it's booked in 2022, before it was bought"),
+    ("2022", "2024", `note "N": its tax is zero`),
+  ] {
+    input = input.replacing(wrong, right)
+    expect input.refusal() == "purchase \"forklift\": {next}"
+  }
+
+  expect input.replacing(`"tax": 0}`, `"tax": 1}`).refusal() is none
+}
+
 // A default for any of these would give a wrong return that looks right.
 test "a figure that's left out is refused, and never guessed" {
   (left_out, path) = each(
@@ -122,6 +147,21 @@ test "an id, a kind or a reference may look like a number with three places" {
     .replacing(`"asset": "equipment"`, `"asset": "3.000"`)
   expect input.answer(:text, purchase: "1.000")
     .starts_with("1.000: reclaimed 3,950.00 of 5,000.00\n")
+}
+
+test "ids that differ in case or by a space are different purchases" with scenarios {
+  input = wholesaler()
+    .with_purchase(`"id": "Audit", "year": 2024, "tax": 100, "use": "mixed"`)
+    .with_purchase(`"id": "audit ", "year": 2024, "tax": 200, "use": "mixed"`)
+  expect input.answer(:text, year: 2024).starts_with("2024: repay 755.05\n")
+  for (id, reclaimed) in [("audit", "875.35"), ("Audit", "70.00"), ("audit ", "140.00")] {
+    expect input.answer(:text, purchase: id).starts_with("{id}: reclaimed {reclaimed} of")
+  }
+
+  with_command(() => {
+    expect run_command("- --purchase AUDIT", input: input.text)
+      == stopped_with(`the books have no purchase "AUDIT"`)
+  })
 }
 
 test "damaged books never crash or hang the program" (position: u16, new_byte: u8?) {

@@ -1,5 +1,7 @@
 // How a year's return is printed, as a table and as JSON.
-import ./example { wholesaler }
+import json
+import reclaim { YearReturn }
+import ./example { replace_once, wholesaler }
 
 // The example's table is compared in full, but it doesn't show every field.
 test "the JSON has each line's whole trace" {
@@ -74,4 +76,38 @@ test "one very long id doesn't stretch the other purchases' rows" {
   input = wholesaler().replacing("audit", "x".repeat(20_000))
   rows = input.answer(:text, year: 2024)
   expect rows.lines().filter(row => row.contains("stock") and row.size < 200).size == 2
+}
+
+test "a share that's rounded down is what every later year goes by" {
+  input = wholesaler().replacing(`"direction": "up"`, `"direction": "down"`)
+  expect input.answer(:text, year: 2024).starts_with("2024: repay 797.55\n")
+  expect input.answer(:text, year: 2024).contains("The true share is 69%.")
+  expect input.rows_of("audit")[1] == "2024 audit settlement 80% 69% -137.55 862.85"
+  expect input.answer(:text, year: 2025)
+    .starts_with("2025: repay 168.00\nClaimed 0.00 during the year, on an estimate of 69%.")
+  expect input.rows_of("forklift")[4] == "2026 forklift sale, 2 years left 69% 100% 744.00 4,716.00"
+  expect input.answer(:text, year: 2026).starts_with("2026: repay 5,256.00\n")
+}
+
+test "a year without sales adjusts assets by its estimate, and passes that on to the next" {
+  input = wholesaler().replacing(
+    `"sales": {"taxable": 550000, "exempt": 450000}`,
+    `"estimate": 100, "sales": {"taxable": 0, "exempt": 0}`,
+  )
+
+  expect input.answer(:text, year: 2025).starts_with("2025: claim 360.00 more\n")
+  expect input.answer(:text, year: 2025).contains("There were no sales")
+  expect input.rows_of("forklift")[2] == "2025 forklift yearly use 70% 100% 360.00 4,560.00"
+  expect input.answer(:text, year: 2026).lines()[1]
+    == "Claimed 0.00 during the year, on an estimate of 100%. The true share is 78%."
+  expect input.answer(:text, purchase: "forklift").starts_with("forklift: reclaimed 5,280.00 of")
+}
+
+test "a caller reads a return back, unless its correction is altered or has three places" {
+  saved = wholesaler().answer(:json, year: 2026)
+  read_back = json.decode<YearReturn>(saved)
+  expect read_back.lines.size == 3 and read_back.correction == -5280
+
+  altered = replace_once(saved, "-5280.00", each("-5281.00", "-5280.000"))
+  expect json.decode<YearReturn>(altered) fails json.Error { .. }
 }
