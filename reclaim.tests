@@ -1,4 +1,5 @@
-import ./src/model { ModelLine, Plan }
+import ./src/model { ModelLine }
+import ./src/plans { Plan }
 
 const rules = Rules {
   rounding: Rounding { places: 0, direction: :up },

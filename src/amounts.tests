@@ -1,5 +1,5 @@
 import json
-import ./model { Plan }
+import ./plans { Plan }
 import ../reclaim { read_books }
 
 // Where a JSON value's amounts and percentages are, in order. No other number is written with a
