@@ -1,19 +1,12 @@
 import ./src/model { ModelLine }
 import ./src/plans { Plan }
-
-const rules = Rules {
-  rounding: Rounding { places: 0, direction: :up },
-  threshold: 10,
-  periods: Map.of_pairs([("equipment", 5)]),
-}
+import ./src/samples { rent, rules }
 
 const years: List<YearFigures> = [
   YearFigures { year: 2024, estimate: 80, sales: Sales { taxable: 70, exempt: 30 } },
   YearFigures { year: 2025, estimate: none, sales: Sales { taxable: 50, exempt: 50 } },
   YearFigures { year: 2026, estimate: none, sales: none },
 ]
-
-const rent = Purchase { id: "rent", year: 2024, tax: 1000, use: :mixed }
 
 fn totals_of(purchases: [Purchase]) -> List<Text> {
   settle(Books { rules, years, purchases }).years.map(

@@ -1,13 +1,8 @@
-import ./purchases { Sale, UseChange }
 import ./amounts { Money }
+import ./purchases { Sale, UseChange }
+import ./samples { rent, rules, with_notes }
 
-const rules = Rules {
-  rounding: Rounding { places: 0, direction: :up },
-  threshold: 10,
-  periods: Map.of_pairs([("equipment", 2), ("building", 10)]),
-}
-
-const van = Purchase { id: "van", year: 2025, tax: 1000, use: :mixed, asset: "equipment" }
+const van = Purchase { id: "van", year: 2025, tax: 1000, use: :mixed, asset: "vehicle" }
 
 // Follows these purchases through 2024 to 2027, whose true shares are 90%, 80%, 70% and 60%.
 fn histories_of(purchases: [Purchase]) -> List<History> {
@@ -28,7 +23,6 @@ fn sale_in(year: Year) -> Sale { Sale { year, treatment: :taxable } }
 
 test "each purchase is followed from its own year, for its own kind's period" {
   shed = Purchase { ..van, id: "shed", asset: "building" }
-  rent = Purchase { ..van, id: "rent", year: 2024, asset: none }
   expect histories_of([van, shed, rent]).map(h => "{h.purchase} {h.period} {h.reclaimed()}")
     == ["van 2 800.00", "shed 10 780.00", "rent 1 900.00"]
 }
@@ -103,20 +97,14 @@ test "an invoice is booked within the books, and not before its purchase" {
   )
 }
 
-fn van_noted(notes: [(Year, Money)]) -> Purchase {
-  tax_notes =
-    List.filled_by(notes.size, i => TaxNote { ref: "N-{i}", year: notes[i].0, tax: notes[i].1 })
-  Purchase { ..van, tax_notes }
-}
-
 test "a mistaken note is refused, by its purchase and its reference" {
   (purchase, mistake) = each(
-    (van_noted([(2024, 1)]), NoteMistake.before_purchase(2024)),
-    (Purchase { ..van_noted([(2025, 1)]), booked: 2026 }, NoteMistake.before_booking(2025)),
-    (van_noted([(2028, 1)]), NoteMistake.unknown_year(2028)),
-    (van_noted([(2025, 0)]), NoteMistake.zero_tax),
-    (van_noted([(2025, -1000.01)]), NoteMistake.tax_below_zero),
-    (van_noted([(2025, Money.units(Int.min_value()))]), NoteMistake.tax_below_zero),
+    (with_notes(van, [(2024, 1)]), NoteMistake.before_purchase(2024)),
+    (Purchase { ..with_notes(van, [(2025, 1)]), booked: 2026 }, NoteMistake.before_booking(2025)),
+    (with_notes(van, [(2028, 1)]), NoteMistake.unknown_year(2028)),
+    (with_notes(van, [(2025, 0)]), NoteMistake.zero_tax),
+    (with_notes(van, [(2025, -1000.01)]), NoteMistake.tax_below_zero),
+    (with_notes(van, [(2025, Money.units(Int.min_value()))]), NoteMistake.tax_below_zero),
   )
 
   expect histories_of([purchase]) fails :in_purchase("van", :in_note("N-0", found))
@@ -124,18 +112,18 @@ test "a mistaken note is refused, by its purchase and its reference" {
 }
 
 test "the tax so far goes by year, and then as listed" {
-  expect histories_of([van_noted([(2026, -1100), (2025, 100)])])[0].tax == 0
-  expect histories_of([van_noted([(2026, 100), (2026, -1100)])])[0].tax == 0
+  expect histories_of([with_notes(van, [(2026, -1100), (2025, 100)])])[0].tax == 0
+  expect histories_of([with_notes(van, [(2026, 100), (2026, -1100)])])[0].tax == 0
 
   too_soon = each(
-    van_noted([(2026, 100), (2025, -1100)]),
-    van_noted([(2026, -1), (2026, -1000), (2026, 100)]),
+    with_notes(van, [(2026, 100), (2025, -1100)]),
+    with_notes(van, [(2026, -1), (2026, -1000), (2026, 100)]),
   )
   expect histories_of([too_soon]) fails :in_purchase(_, :in_note("N-1", :tax_below_zero))
 }
 
 test "purchases may share a reference, but one can't repeat it" {
-  noted = van_noted([(2025, -1), (2027, 2)])
+  noted = with_notes(van, [(2025, -1), (2027, 2)])
   expect histories_of([noted, Purchase { ..noted, id: "car" }]).size == 2
 
   var repeated = copy noted

@@ -1,6 +1,6 @@
 import ./purchases { Sale, Treatment, UseChange }
+import ./samples { rent, with_notes }
 
-const rent = Purchase { id: "rent", year: 2024, tax: 1000, use: :mixed }
 const van = Purchase { ..rent, id: "van" }
 
 // Tax years from 2024 on, with these true shares, and an estimate of 80% in each.
@@ -132,23 +132,19 @@ test "a late invoice counts a sale before its booked year, and comes before a sa
   expect amounts_of(Purchase { ..sold, booked: 2026 }, years, period: 5) == "280.00"
 }
 
-fn van_noted(year: Year, tax: Money) -> Purchase {
-  Purchase { ..van, tax_notes: [TaxNote { ref: "N", year, tax }] }
-}
-
 test "a note in the year of purchase goes by the provisional share, open or closed" {
-  expect amounts_of(van_noted(2024, -500), years_with([none])) == "800.00 -400.00"
-  expect amounts_of(van_noted(2024, -500), years_with([70])) == "800.00 -400.00 -50.00"
+  expect amounts_of(with_notes(van, [(2024, -500)]), years_with([none])) == "800.00 -400.00"
+  expect amounts_of(with_notes(van, [(2024, -500)]), years_with([70])) == "800.00 -400.00 -50.00"
 }
 
 test "a note goes by the standing share, and later adjustments by the changed tax" {
-  expect amounts_of(van_noted(2026, 1000), years_with([80, 40, 40]), period: 4)
+  expect amounts_of(with_notes(van, [(2026, 1000)]), years_with([80, 40, 40]), period: 4)
     == "800.00 0.00 -100.00 700.00 -200.00"
 }
 
 test "a note has a line even if it's for nothing, whatever the threshold, and after the period" {
-  expect amounts_of(van_noted(2026, -1), years_with([0, 80, 80])) == "800.00 -800.00 0.00"
-  expect amounts_of(van_noted(2026, -1), years_with([80, 0, 0]), threshold: 100)
+  expect amounts_of(with_notes(van, [(2026, -1)]), years_with([0, 80, 80])) == "800.00 -800.00 0.00"
+  expect amounts_of(with_notes(van, [(2026, -1)]), years_with([80, 0, 0]), threshold: 100)
     == "800.00 0.00 -0.80"
 }
 
@@ -180,7 +176,7 @@ test "a cap does nothing to a sale that has no years to settle" {
 
 // The van stands at 80% before its sale, which would add 12% of its tax.
 fn capped_and_noted(charged: Amount, year: Year, tax: Money) -> Text {
-  noted = Purchase { ..van_noted(year, tax), sold: van_capped(2025, charged).sold }
+  noted = with_notes(van_capped(2025, charged), [(year, tax)])
   amounts_of(noted, years_with([80, 80, none]), period: 5)
 }
 

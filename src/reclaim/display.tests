@@ -1,29 +1,25 @@
 import json
-import reclaim { Books, Purchase, Rounding, Rules, Sales, TaxNote, YearFigures }
-
-const rules = Rules {
-  rounding: Rounding { places: 0, direction: :up },
-  threshold: 10,
-  periods: Map(),
-}
+import reclaim { Books, Purchase, Sales, TaxNote, YearFigures }
+import ../samples { rent, rules }
 
 // An id that's a run of any one character, so that it may be long, wide, invisible or unsafe.
 data LongId { filler: Char, count: u8, times: Times }
 type Times = Int where 1 <= it <= 8
 
-// An open year with a purchase, and so a line, for each id.
-fn return_with(ids: [Text]) -> YearReturn {
-  return_for(ids.map(id => Purchase { id, year: 2024, tax: 1000, use: :mixed }))
+// It has a purchase, and so a line, for each id.
+fn open_return_with_ids(ids: [Text]) -> YearReturn {
+  open_return(ids.map(id => Purchase { ..rent, id }))
 }
 
-fn return_for(purchases: [Purchase]) -> YearReturn {
+// The return for 2024, while that year is open.
+fn open_return(purchases: [Purchase]) -> YearReturn {
   years: List<YearFigures> = [YearFigures { year: 2024, estimate: 80 }]
   reclaim.settle(Books { rules, years, purchases }).years[0]
 }
 
 test "an id of over 100 bytes is cut in its column, and ends its row in full" {
   fits = "x".repeat(100)
-  expect year_return(return_with([fits, fits + "y"])).lines()[3..] == [
+  expect year_return(open_return_with_ids([fits, fits + "y"])).lines()[3..] == [
     "2024  {fits}   provisional    0%  80%  800.00  800.00",
     "2024  {fits}…  provisional    0%  80%  800.00  800.00  {fits}y",
   ]
@@ -37,7 +33,7 @@ test "each row has its whole id, and its size is bounded whatever the others are
     "{i}:" + "{filler}".repeat(Int(count) * times)
   })
 
-  rows = year_return(return_with(ids)).lines().map(row => Text(row))
+  rows = year_return(open_return_with_ids(ids)).lines().map(row => Text(row))
   for i, row in rows.last_items(ids.size) {
     expect drawn[i].filler.is_unsafe_to_print() or row.contains(ids[i])
 
@@ -47,26 +43,20 @@ test "each row has its whole id, and its size is bounded whatever the others are
 }
 
 fn noted(id: Str, ref: Str) -> Purchase {
-  Purchase {
-    id,
-    year: 2024,
-    tax: 1000,
-    use: :mixed,
-    tax_notes: [TaxNote { ref, year: 2024, tax: -1 }],
-  }
+  Purchase { ..rent, id, tax_notes: [TaxNote { ref, year: 2024, tax: -1 }] }
 }
 
 test "a long reference widens no other row, even one that ends with a long id" {
   id = "x".repeat(101)
   ref = "r".repeat(20_000)
-  short = year_return(return_for([noted("van", "CN-1"), noted(id, "CN-2")]))
+  short = year_return(open_return([noted("van", "CN-1"), noted(id, "CN-2")]))
   expect short.ends_with("799.20  tax -1.00, ref CN-2  {id}\n")
-  expect year_return(return_for([noted("van", ref), noted(id, "CN-2")]))
+  expect year_return(open_return([noted("van", ref), noted(id, "CN-2")]))
     == short.replace("CN-1", ref)
 }
 
 test "a reference can't forge a row, or send a terminal its codes" {
-  expect year_return(return_for([noted("van", "a\nb\u{1b}[2J")]))
+  expect year_return(open_return([noted("van", "a\nb\u{1b}[2J")]))
     .ends_with("ref a\u{fffd}b\u{fffd}[2J\n")
 }
 
