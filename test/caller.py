@@ -1,5 +1,8 @@
 #!/usr/bin/env python3
-"""Builds examples/corrections.stet in a project of its own, and checks that it reads books as $PROGRAM does."""
+"""Adds the library to a new project, as its users do, and runs the two example programs there.
+
+One of them reads books from JSON, and has to accept and refuse the same books as $PROGRAM.
+"""
 import json
 import os
 import re
@@ -11,14 +14,30 @@ LIBRARY = Path(__file__).resolve().parent.parent
 EXAMPLE = (LIBRARY / "examples/wholesaler.json").read_text()
 
 
-def build_caller(work):
+def new_project(work):
     project = work / "user"
     subprocess.check_call(["stet", "new", "user", "tool", "empty"], cwd=work)
     subprocess.check_call(["stet", "add", LIBRARY, "acme/reclaim"], cwd=project)
-    source = (LIBRARY / "examples/corrections.stet").read_text()
+    return project
+
+
+def build_example(project, name):
+    """Makes the example the project's main file, and returns the built program."""
+    source = (LIBRARY / f"examples/{name}.stet").read_text()
     (project / "src/main.stet").write_text(source.replace("import reclaim", "import acme/reclaim"))
-    subprocess.check_call(["stet", "build", "--dev", "-o", "caller"], cwd=project)
-    return project / "caller"
+    subprocess.check_call(["stet", "build", "--dev", "-o", name], cwd=project)
+    return project / name
+
+
+def check_van(van):
+    assert subprocess.check_output([van], text=True) == (
+        "2024: -500.00\n"
+        "  van provisional 4000.00\n"
+        "  van settlement -500.00\n"
+        "2025: 700.00\n"
+        "  van yearly_use -200.00\n"
+        "  van sale 900.00\n"
+    )
 
 
 def run(command, books):
@@ -77,6 +96,8 @@ def check_against_command(caller):
 
 
 with tempfile.TemporaryDirectory() as work:
-    caller = build_caller(Path(work))
+    project = new_project(Path(work))
+    check_van(build_example(project, "van"))
+    caller = build_example(project, "corrections")
     check_against_command(caller)
     check_slips(caller)
