@@ -1,12 +1,14 @@
 #!/usr/bin/env python3
 """Runs the built program on large books, and checks its JSON against the rules."""
+import gc
 import json
 import os
 import random
 import subprocess
 import sys
 import tempfile
-from collections import Counter
+from collections import namedtuple
+from itertools import accumulate
 
 PERIODS = {"equipment": 5, "building": 20, "monument": 9999}
 RULES = {"rounding": {"places": 0, "direction": "up"}, "threshold": 10, "periods": PERIODS}
@@ -33,7 +35,7 @@ def years_from(first, last):
 
 def some_notes(purchase, last, count):
     """Valid notes, listed with their latest year first."""
-    first = purchase.get("booked", purchase["year"])
+    first = booked_year(purchase)
     notes, tax = [], purchase["tax"]
     for number, year in enumerate(sorted(rng.randint(first, last) for _ in range(count))):
         change = rng.randint(-min(tax, 10**6), 10**6) or 1
@@ -91,12 +93,46 @@ def most_notes_after_a_cap():
     return books
 
 
-def change_of_shares(line):
-    """What a line adds to the sum of the period's shares, from nothing but its own trace."""
-    change = line["new_share"] - line["old_share"]
-    if line["reason"] in ("yearly_use", "sale") and abs(change) <= 100 * RULES["threshold"]:
-        return 0
-    return change * line["years"]
+def returns_of(books):
+    """Amounts are read in cents, and shares in hundredths of a point, so that the sums are exact."""
+    with tempfile.NamedTemporaryFile("w", suffix=".json") as file:
+        json.dump(books, file)
+        file.flush()
+        output = subprocess.check_output([os.environ["PROGRAM"], file.name, "--json"])
+    return json.loads(output, parse_float=lambda number: int(number.replace(".", "")))
+
+
+def check_return(year):
+    assert all(line["year"] == year["year"] for line in year["lines"])
+    for total, reasons in TOTALS.items():
+        assert year[total] == sum(line["amount"] for line in year["lines"] if line["reason"] in reasons)
+
+
+def checked_histories(books):
+    """Checks each year's return, and gives a list of lines for each purchase, in their order."""
+    histories = {purchase["id"]: [] for purchase in books["purchases"]}
+    for year in returns_of(books):
+        check_return(year)
+        for line in year["lines"]:
+            histories[line["purchase"]].append(line)
+    assert all(histories.values())
+    return list(histories.values())
+
+
+def period_of(purchase):
+    return PERIODS.get(purchase.get("asset"), 1)
+
+
+def booked_year(purchase):
+    return purchase.get("booked") or purchase["year"]
+
+
+def is_amendment(line):
+    return line["reason"] in TOTALS["amendments"]
+
+
+def is_note(line):
+    return line["reason"] in ("credit_note", "debit_note")
 
 
 def is_nearest(rounded, numerator, divisor):
@@ -108,85 +144,120 @@ def share_of(tax, shares, period):
     return (2 * tax * shares + divisor) // (2 * divisor)
 
 
-def returns_of(books):
-    """Amounts are read in cents, and shares in hundredths of a point, so that the sums are exact."""
-    with tempfile.NamedTemporaryFile("w", suffix=".json") as file:
-        json.dump(books, file)
-        file.flush()
-        output = subprocess.check_output([os.environ["PROGRAM"], file.name, "--json"])
-    return json.loads(output, parse_float=lambda number: int(number.replace(".", "")))
+def change_of_shares(line):
+    """What a line adds to the sum of the period's shares, from nothing but its own trace."""
+    change = line["new_share"] - line["old_share"]
+    if line["reason"] in ("yearly_use", "sale") and abs(change) <= 100 * RULES["threshold"]:
+        return 0
+    return change * line["years"]
+
+
+# Where a purchase stands after a line: its tax after the notes so far, the sum of its period's shares,
+# and that sum without the sale.
+Standing = namedtuple("Standing", "line tax shares unsold_shares")
+
+
+def standings_of(purchase, lines, before_booking=None):
+    """A late invoice's line doesn't show its exact shares, so it takes them from `before_booking`."""
+    standings, tax, shares, unsold_shares = [], 100 * purchase["tax"], 0, 0
+    for line in lines:
+        if line["reason"] == "late_invoice":
+            shares, unsold_shares = before_booking.shares, before_booking.unsold_shares
+        elif is_note(line):
+            tax += line["tax"]
+        else:
+            shares += change_of_shares(line)
+            if line["reason"] != "sale":
+                unsold_shares = shares
+        standings.append(Standing(line, tax, shares, unsold_shares))
+    return standings
+
+
+def check_dates(purchase, lines):
+    """No line comes before the booked year, and only an amendment after the period or the sale."""
+    assert min(line["year"] for line in lines) >= booked_year(purchase), purchase["id"]
+    adjustments = [line for line in lines if not is_amendment(line)]
+    for line in adjustments:
+        assert 0 <= line["year"] - purchase["year"] < period_of(purchase), line
+        assert line["reason"] != "sale" or line is adjustments[-1], line
+
+
+def check_notes(purchase, lines):
+    """Each note has one line, by year and then as listed."""
+    listed = [(note["year"], note["ref"], 100 * note["tax"]) for note in purchase.get("tax_notes", [])]
+    shown = [(line["year"], line["ref"], line["tax"]) for line in lines if is_note(line)]
+    assert shown == sorted(listed, key=lambda note: note[0]), purchase["id"]
+
+
+def check_standing_shares(purchase, standings):
+    for line, _, shares, _ in standings:
+        assert not is_amendment(line) or is_nearest(line["new_share"], shares, period_of(purchase)), line
+
+
+def check_sums(standings):
+    """Each total is the sum of the amounts so far, and is between zero and the tax so far."""
+    sums = accumulate(each.line["amount"] for each in standings)
+    for (line, tax, _, _), reclaimed in zip(standings, sums):
+        assert 0 <= line["total"] == reclaimed <= tax, line
+
+
+def check_totals(purchase, standings):
+    """Each total is the tax at the standing share, or the limit that the tax charged sets."""
+    period, charged = period_of(purchase), purchase.get("sold", {}).get("tax_charged")
+    for line, tax, shares, unsold_shares in standings:
+        expected = share_of(tax, shares, period)
+        if charged is not None:
+            expected = min(expected, share_of(tax, unsold_shares, period) + 100 * charged)
+            assert line["reason"] != "sale" or line["amount"] <= 100 * charged, line
+        assert line["total"] == expected, line
+
+
+def check_uncapped(purchase, standings):
+    """A line gives its amount without the cap, just when that differs."""
+    period = period_of(purchase)
+    totals = [share_of(each.tax, each.shares, period) for each in standings]
+    for (line, _, _, _), before, after in zip(standings, [0] + totals, totals):
+        if line["amount"] == after - before:
+            assert "uncapped" not in line, line
+        else:
+            assert line["uncapped"] == after - before, line
+
+
+def check_history(purchase, standings):
+    lines = [each.line for each in standings]
+    check_dates(purchase, lines)
+    check_notes(purchase, lines)
+    check_standing_shares(purchase, standings)
+    check_sums(standings)
+    check_totals(purchase, standings)
+    check_uncapped(purchase, standings)
+
+
+def entered_on_time(purchase):
+    corrected_tax = purchase["tax"] + sum(note["tax"] for note in purchase.get("tax_notes", []))
+    return {**purchase, "tax": corrected_tax, "booked": None, "tax_notes": []}
+
+
+def check_purchase(purchase, lines, on_time_lines):
+    """Checks it as if it had been entered on time, and then as it is. Both have to end alike."""
+    on_time = entered_on_time(purchase)
+    on_time_standings = standings_of(on_time, on_time_lines)
+    check_history(on_time, on_time_standings)
+
+    missed = [each for each in on_time_standings if each.line["year"] < booked_year(purchase)]
+    check_history(purchase, standings_of(purchase, lines, missed[-1] if missed else None))
+    assert lines[-1]["total"] == on_time_lines[-1]["total"], purchase["id"]
 
 
 def check(books):
-    """Checks the books as if all had been on time, and then as they are."""
-    on_time = [
-        {**each, "tax": corrected_tax(each), "booked": None, "tax_notes": []} for each in books["purchases"]
-    ]
-    last_totals, missed = check_lines({**books, "purchases": on_time}, {}, books)
-    if any("booked" in each or "tax_notes" in each for each in books["purchases"]):
-        assert check_lines(books, missed, books)[0] == last_totals
+    purchases = books["purchases"]
+    on_time_books = {**books, "purchases": [entered_on_time(each) for each in purchases]}
+    histories, on_time_histories = checked_histories(books), checked_histories(on_time_books)
+    for purchase, lines, on_time_lines in zip(purchases, histories, on_time_histories):
+        check_purchase(purchase, lines, on_time_lines)
 
 
-def corrected_tax(purchase):
-    return purchase["tax"] + sum(note["tax"] for note in purchase.get("tax_notes", []))
-
-
-def check_lines(books, missed, real_books):
-    """Returns each purchase's last total, and its shares at the end of the year before it's really booked.
-
-    `shares` is the sum of a period's shares, and `unsold` is that sum without the sale.
-    """
-    purchases = {purchase["id"]: purchase for purchase in books["purchases"]}
-    booked = {each["id"]: each.get("booked", each["year"]) for each in real_books["purchases"]}
-    tax = {name: 100 * purchase["tax"] for name, purchase in purchases.items()}
-    reclaimed, shares, before_booking, sold, notes = Counter(), Counter(), {}, set(), {}
-    unsold, without_cap = Counter(), Counter()
-    for year in returns_of(books):
-        for total, reasons in TOTALS.items():
-            assert year[total] == sum(l["amount"] for l in year["lines"] if l["reason"] in reasons)
-        for line in year["lines"]:
-            name, reason = line["purchase"], line["reason"]
-            purchase = purchases[name]
-            period = PERIODS.get(purchase.get("asset"), 1)
-            assert year["year"] >= (purchase.get("booked") or purchase["year"]), line
-            if reason in TOTALS["amendments"]:
-                if reason == "late_invoice":
-                    shares[name], unsold[name] = missed[name]
-                else:
-                    tax[name] += line["tax"]
-                    notes.setdefault(name, []).append((line["year"], line["ref"], line["tax"]))
-                assert is_nearest(line["new_share"], shares[name], period), line
-            else:
-                shares[name] += change_of_shares(line)
-                if reason != "sale":
-                    unsold[name] = shares[name]
-                assert 0 <= year["year"] - purchase["year"] < period, line
-                assert name not in sold, line
-            reclaimed[name] += line["amount"]
-            assert line["total"] == reclaimed[name], line
-            expected = in_full = share_of(tax[name], shares[name], period)
-            charged = purchase.get("sold", {}).get("tax_charged")
-            if charged is not None:
-                expected = min(in_full, share_of(tax[name], unsold[name], period) + 100 * charged)
-                assert reason != "sale" or line["amount"] <= 100 * charged, line
-            assert line["total"] == expected, line
-            usual, without_cap[name] = in_full - without_cap[name], in_full
-            if line["amount"] != usual:
-                assert line["uncapped"] == usual, line
-            else:
-                assert "uncapped" not in line, line
-            assert 0 <= reclaimed[name] <= tax[name], line
-            if reason == "sale":
-                sold.add(name)
-            if year["year"] < booked[name]:
-                before_booking[name] = shares[name], unsold[name]
-    assert reclaimed.keys() == purchases.keys()
-    for name, purchase in purchases.items():
-        listed = [(note["year"], note["ref"], 100 * note["tax"]) for note in purchase.get("tax_notes", [])]
-        assert notes.get(name, []) == sorted(listed, key=lambda note: note[0])
-    return dict(reclaimed), before_booking
-
-
+gc.disable()  # Nothing here makes a cycle, and looking for them among so many lines takes seconds.
 check(many_purchases(int(sys.argv[1]) if len(sys.argv) > 1 else 100_000))
 check(longest_life())
 check(most_notes())
