@@ -7,9 +7,11 @@ import time { Year }
 import ./src/amounts
 import ./src/books { follow_purchases }
 import ./src/calendar { TaxYear }
+import ./src/checks
 import ./src/guarantees
 import ./src/headroom
 import ./src/history
+import ./src/index { Index }
 import ./src/problems
 import ./src/purchases
 import ./src/shares
@@ -53,7 +55,7 @@ pub type Report {
   pub readonly histories: List<History>,  // in the order of the purchases
   positions: Map<Text, Size>,             // of each purchase's history, by its id
 }
-  claim guarantees.finds_every_history(@positions, @histories)
+  claim index.finds_every_history(@positions, @histories)
 
 pub Report is Equal
 
@@ -94,8 +96,11 @@ pub fn settle(books: Books) -> Report fails Problem {
   claim if succeeds { guarantees.traces_every_line(result.years, result.histories) }
 
   years = calendar.tax_years(books.years, books.rules.rounding)
-  check_total_tax(books.purchases)
-  (histories, positions) = follow_purchases(books, years)
+  checks.check_total_tax(books.purchases)
+  Index { positions, first_repeat } = take Index.of(books.purchases)
+  checks.check_purchases(books, years, first_repeat)
+
+  histories = follow_purchases(books, years)
   prove headroom.all_peaks(histories) <= validity.total_tax(books.purchases)
   Report { years: gather(histories, years), histories, positions }
 }
@@ -114,22 +119,6 @@ pub fn Report.history_of(self, purchase_id: Str) -> read History? {
   claim if result is some(found) { found.purchase == purchase_id and @histories.has(found) }
 
   @histories[try @positions.get(purchase_id)]
-}
-
-// No year's total can be further from zero than all the tax and debit notes together, so it's
-// enough that this fits.
-fn check_total_tax(purchases: [Purchase]) {
-  claim succeeds == (validity.total_tax(purchases) <= Int.max_value())
-
-  var total: Money = 0
-  for purchase in purchases {
-    total = total.checked_add(purchase.tax) else fail Problem.too_much_tax
-    for note in purchase.tax_notes {
-      if note.tax > 0 {
-        total = total.checked_add(note.tax) else fail Problem.too_much_tax
-      }
-    }
-  }
 }
 
 fn gather(histories: [History], years: [TaxYear]) -> List<YearReturn> {

@@ -15,12 +15,6 @@ pub spec fn all_hold(histories: [History], books: Books, years: [TaxYear]) -> Bo
   }
 }
 
-// Each history's id has a position, and each position is that of a history with its id.
-pub spec fn finds_every_history(positions: Map<Text, Size>, histories: [History]) -> Bool {
-  histories.all(history => positions.has(history.purchase))
-    and every id, at in positions { at < histories.size and histories[at].purchase == id }
-}
-
 // The history keeps the rules, with the period and the threshold that were supplied.
 pub spec fn hold_for(history: History, purchase: Purchase, rules: Rules, years: [TaxYear]) -> Bool {
   first = years.first() else return false
