@@ -3,6 +3,7 @@ import json { Json }
 import ./amounts { Percent }
 import ./calendar { TaxYear, YearFigures }
 import ./guarantees
+import ./headroom
 import ./history { History }
 import ./purchases { Purchase }
 import ./shares { Rounding }
@@ -27,6 +28,7 @@ pub fn follow_purchases(books: Books, years: [TaxYear]) -> List<History> {
   proved require validity.are_good_purchases(books.purchases, books.rules, first_year, years.size)
 
   claim guarantees.all_hold(result, books, years)
+  claim headroom.all_peaks(result) <= validity.total_tax(books.purchases)
 
   var histories = List<History>()
   histories.reserve_exact(books.purchases.size)

@@ -5,7 +5,7 @@ import ./calendar { TaxYear }
 import ./course { Step }
 import ./history { History, Line, Reason }
 import ./purchases { Purchase, TaxNote }
-import ../reclaim { YearReturn }
+import ./returns { YearReturn }
 import ./validity { booked_in }
 
 // Every purchase has its history, in the same order.
@@ -464,16 +464,3 @@ pub spec fn sorts_lines(years: [YearReturn], lines: [Line]) -> Bool {
 }
 
 pub spec fn dated(lines: [Line], year: Int) -> [Line] { lines.filter(line => line.year == year) }
-
-// Adding a line to its own year's return keeps the lines sorted.
-pub proof fn one_more_line(before: [YearReturn], after: [YearReturn], sorted: [Line], line: Line) {
-  require sorts_lines(before, sorted), after.size == before.size
-  require before.size > 0 and 0 <= line.year - before[0].year < before.size
-  require every i in 0..after.size {
-    after[i].year == before[i].year
-      and after[i].lines
-        == if before[i].year == line.year { before[i].lines + [line] } else { before[i].lines }
-  }
-
-  claim sorts_lines(after, sorted + [line])
-}

@@ -2,7 +2,7 @@
 // purchase's lines in one of a year's totals are neighbors, so together they only move what's
 // reclaimed on it from one point between zero and its peak to another. Only proofs use this.
 import ./history { History }
-import ../reclaim { YearReturn }
+import ./returns { YearReturn }
 
 // The most that's ever reclaimed on the purchase, in cents.
 pub spec fn peak(history: History) -> Int {

@@ -11,6 +11,7 @@ import ./guarantees { Entries, is_note, note_count, place }
 import ./history { History, Line }
 import ./purchases { Purchase, Sale, TaxNote }
 import ../reclaim { Report, settle }
+import ./returns
 import ./shares { Rounding }
 import ./validity { booked_in }
 

@@ -2,7 +2,7 @@
 // line.
 part of stability
 
-spec fn tax_years_of(report: Report) -> [TaxYear] { report.years.map(each => each.tax_year()) }
+spec fn tax_years_of(report: Report) -> [TaxYear] { returns.tax_years_of(report.years) }
 
 // What `settle` claims of these books and their report.
 spec fn is_report_of(report: Report, books: Books) -> Bool {
