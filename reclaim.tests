@@ -231,8 +231,8 @@ test "a line says what it would be for without the cap, just when that differs" 
     without_cap = settle(all_charged(books, none)).histories
     for at, history in settle(books).histories {
       for i, line in history.lines {
-        usual = without_cap[at].lines[i].amount
-        expect line.uncapped == if line.amount == usual { none } else { usual }
+        uncapped = without_cap[at].lines[i].amount
+        expect line.uncapped == if line.amount == uncapped { none } else { uncapped }
       }
     }
   }

@@ -214,12 +214,12 @@ pub spec fn is_right(line: Line, reached: Int, noted: Int, entries: Entries) -> 
   if not shows_total(line, step, tax_so_far(entries, noted), period) { return false }
 
   before = if is_note(line.reason) {
-    total_without_cap(reached, noted - 1, entries)
+    uncapped_total(reached, noted - 1, entries)
   } else {
-    total_without_cap(reached - 1, noted, entries)
+    uncapped_total(reached - 1, noted, entries)
   }
 
-  if not shows_cap(line, total_without_cap(reached, noted, entries) - before) { return false }
+  if not shows_cap(line, uncapped_total(reached, noted, entries) - before) { return false }
 
   if is_note(line.reason) {
     return noted >= 1
@@ -246,22 +246,23 @@ pub spec fn shows_total(line: Line, step: Step, tax: Int, period: Int) -> Bool {
   line.total.units == total_at(step, tax, period)
 }
 
-// Rule 11. The line gives `usual`, its amount in cents without the cap, unless it's for just that.
-pub spec fn shows_cap(line: Line, usual: Int) -> Bool {
-  (line.uncapped else line.amount).units == usual and line.uncapped != line.amount
+// Rule 11. The line gives `uncapped`, its amount in cents without the cap, unless it's for just
+// that.
+pub spec fn shows_cap(line: Line, uncapped: Int) -> Bool {
+  (line.uncapped else line.amount).units == uncapped and line.uncapped != line.amount
 }
 
 // What would be reclaimed with no cap, in cents. It's nothing before the first step.
-pub spec fn total_without_cap(reached: Int, noted: Int, entries: Entries) -> Int {
+pub spec fn uncapped_total(reached: Int, noted: Int, entries: Entries) -> Int {
   step = entries.steps.get(reached) else return 0
   mean_share(tax_so_far(entries, noted), step.shares, entries.period)
 }
 
 // What's reclaimed while this step stands, in cents.
 pub spec fn total_at(step: Step, tax: Int, period: Int) -> Int {
-  in_full = mean_share(tax, step.shares, period)
-  cap = step.cap else return in_full
-  min(in_full, mean_share(tax, cap.shares_before, period) + cap.tax_charged.units)
+  uncapped = mean_share(tax, step.shares, period)
+  cap = step.cap else return uncapped
+  min(uncapped, mean_share(tax, cap.shares_before, period) + cap.tax_charged.units)
 }
 
 // The tax at the mean of a period's shares, which add up to `shares`, to the nearest cent.

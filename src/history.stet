@@ -5,7 +5,7 @@ import json { Json }
 import time { Year }
 import ./amounts { Amount, Money, Percent, Points, fraction_of, whole }
 import ./calendar { TaxYear }
-import ./course { Cap, Step }
+import ./course { Step }
 import ./guarantees { Entries, is_note, note_count, place, tax_so_far }
 import ./purchases { Name, Purchase, TaxNote }
 import ./spread { Period }
@@ -55,6 +55,13 @@ pub type History {
   claim guarantees.is_in_order(@lines)
   claim every line in @lines { line.purchase == @purchase }
 
+// All that's reclaimed on the purchase so far.
+pub fn History.reclaimed(self) -> Amount {
+  claim result == @lines.sum(line => line.amount) and result <= @tax
+
+  @lines.last()?.total else 0
+}
+
 // `years` runs from the year of purchase to the end of the books.
 pub fn follow(purchase: Purchase, years: [TaxYear], period: Period, threshold: Percent) -> History {
   proved require course.can_follow(purchase, years) and can_book(purchase, years)
@@ -89,117 +96,151 @@ fn history_from(purchase: Purchase, steps: [Step], notes: [TaxNote], period: Per
   claim result.tax.units == purchase.tax.units + guarantees.noted_tax(result.lines)
   claim guarantees.shows_everything(result.lines, entries)
 
-  var history = History { purchase: purchase.id, tax: purchase.tax, period }
-  history.lines.reserve_exact(steps.size + notes.size)
+  var draft = Draft { history: History { purchase: purchase.id, tax: purchase.tax, period } }
+  draft.history.lines.reserve_exact(steps.size + notes.size)
   booked = purchase.booked_year()
-  is_late = booked > purchase.year
-  first = if is_late { amendment(booked, :late_invoice, steps[0], period) } else { steps[0] }
-  var in_full: Amount = 0
-  history.add(first, edit in_full)
-  proof one_more_right([], history.lines, 0, 0, entries)
+  if booked > purchase.year {
+    draft.add_late_invoice(booked, steps[0])
+  } else {
+    draft.add_step(steps[0])
+  }
+
+  proof one_more_right([], draft.history.lines, 0, 0, entries)
 
   var reached = 0, noted = 0
   while reached + 1 < steps.size or noted < notes.size {
+    spec lines = draft.history.lines
+
     invariant 0 <= reached < steps.size and 0 <= noted <= notes.size
-    invariant history.purchase == purchase.id and history.period == period
-    invariant history.lines.size == 1 + reached + noted
-      and guarantees.note_count(history.lines) == noted
-    invariant history.tax.units == guarantees.tax_so_far(entries, noted)
-    invariant history.tax.units == purchase.tax.units + guarantees.noted_tax(history.lines)
-    invariant in_full.units == guarantees.total_without_cap(reached, noted, entries)
-    invariant guarantees.are_right(history.lines, entries)
-    invariant comes_first(history.lines[reached + noted], reached, noted, entries)
+    invariant draft.history.purchase == purchase.id and draft.history.period == period
+    invariant lines.size == 1 + reached + noted and note_count(lines) == noted
+    invariant draft.history.tax.units == tax_so_far(entries, noted)
+    invariant draft.history.tax.units == purchase.tax.units + guarantees.noted_tax(lines)
+    invariant draft.uncapped_total.units == guarantees.uncapped_total(reached, noted, entries)
+    invariant guarantees.are_right(lines, entries)
+    invariant comes_first(lines[reached + noted], reached, noted, entries)
     decreases steps.size + notes.size - reached - noted
 
-    spec before = history.lines
+    spec before = draft.history.lines
 
     // A year's notes come before its settlement, yearly use or sale.
     is_note_next = noted < notes.size
       and (reached + 1 == steps.size or notes[noted].year <= steps[reached + 1].year)
     if is_note_next {
-      prove guarantees.tax_so_far(entries, noted + 1) == history.tax.units + notes[noted].tax.units
-      history.add_note(notes[noted], steps[reached], edit in_full)
+      prove tax_so_far(entries, noted + 1) == draft.history.tax.units + notes[noted].tax.units
+      draft.add_note(notes[noted], steps[reached])
       noted += 1
     } else {
       reached += 1
-      history.add(steps[reached], edit in_full)
+      draft.add_step(steps[reached])
     }
 
-    proof one_more_right(before, history.lines, reached, noted, entries)
+    proof one_more_right(before, draft.history.lines, reached, noted, entries)
   }
 
-  history
+  draft.history
 }
 
-// An amendment keeps the shares and the cap of the latest step. It's shown as going from nothing to
-// the standing share, which is the mean of those shares, over the whole period.
-fn amendment(year: Year, reason: Reason, latest: Step, period: Period) -> Step {
-  proved require latest.shares <= period * whole
+// A history that's still being written, with what it would have reclaimed so far without a cap.
+type Draft { history: History, uncapped_total: Amount = 0 }
 
-  claim guarantees.is_rounded_mean(result.new_share, latest.shares, period)
-
-  standing = Points.units(latest.shares).div(period, :half_up)
-  Step { ..latest, year, reason, old_share: 0, new_share: standing, years: period }
+// What happened, as a line shows it. These are its fields of the same names.
+data Trace {
+  year: Year,
+  reason: Reason,
+  old_share: Percent,
+  new_share: Percent,
+  years: Size,
+  ref: Name? = none,
+  tax: Money? = none,
 }
 
-// All that's reclaimed on the purchase so far.
-pub fn History.reclaimed(self) -> Amount {
-  claim result == @lines.sum(line => line.amount) and result <= @tax
+// Where a purchase stands after a line.
+data Balance { tax: Amount, total: Amount, uncapped_total: Amount }
 
-  @lines.last()?.total else 0
+fn Draft.add_step(edit self, step: Step) {
+  proved require fits(step, @history.period) and can_add(@history, step.year, step.reason)
+
+  Step { year, reason, old_share, new_share, years, .. } = step
+  trace = Trace { year, reason, old_share, new_share, years }
+  @add_line(trace, balance_at(step, @history.tax, @history.period))
 }
 
-inline fn History.add_note(edit self, note: TaxNote, latest: Step, edit in_full: Amount) {
+// `latest` is the last step before the booked year.
+fn Draft.add_late_invoice(edit self, booked: Year, latest: Step) {
+  proved require fits(latest, @history.period) and @history.lines.is_empty()
+
+  trace = amendment_trace(booked, :late_invoice, latest, @history.period)
+  @add_line(trace, balance_at(latest, @history.tax, @history.period))
+}
+
+// A note changes the tax, and keeps the shares and the cap of the latest step.
+fn Draft.add_note(edit self, note: TaxNote, latest: Step) {
+  proved require fits(latest, @history.period) and can_add(@history, note.year, :credit_note)
+  proved require 0 <= @history.tax.units + note.tax.units <= Int.max_value()
+
   reason: Reason = if note.tax < 0 { :credit_note } else { :debit_note }
-  @add(amendment(note.year, reason, latest, @period), edit in_full, note)
+  trace = amendment_trace(note.year, reason, latest, @history.period)
+  balance = balance_at(latest, @history.tax + note.tax, @history.period)
+  @add_line(Trace { ..trace, ref: note.ref, tax: note.tax }, balance)
 }
 
-// Adds the line that brings what's reclaimed to the tax at the mean of the step's shares, or to its
-// cap. Only totals are ever rounded, and a line is the gap between two of them, so rounding errors
-// can't pile up past zero or the tax paid. `in_full` is the running total as it would be with no
-// cap.
-fn History.add(edit self, step: Step, edit in_full: Amount, note: TaxNote? = none) {
-  proved require fits(step, @period)
-    and 0 <= @tax.units + (note?.tax.units else 0) <= Int.max_value()
-  proved require if @lines.last() is some(last) {
-    guarantees.place(last.year, last.reason) <= guarantees.place(step.year, step.reason)
-      and step.reason is not (:provisional | :late_invoice)
-  }
+// Adds the line that brings the purchase to this balance. Only totals are ever rounded, and a line
+// is the gap between two of them, so rounding errors can't pile up past zero or the tax paid.
+fn Draft.add_line(edit self, take trace: Trace, after: Balance) {
+  proved require can_add(@history, trace.year, trace.reason) and after.total <= after.tax
+  proved require after.tax.units == @history.tax.units + (trace.tax?.units else 0)
 
-  claim guarantees.shows_total(@lines[@lines.size - 1], step, @tax.units, @period)
-  claim in_full.units == guarantees.mean_share(@tax.units, step.shares, @period)
-  claim guarantees.shows_cap(@lines[@lines.size - 1], in_full.units - old in_full.units)
+  claim guarantees.shows_cap(
+    @history.lines[@history.lines.size - 1],
+    after.uncapped_total.units - old @uncapped_total.units,
+  )
 
-  Step { year, reason, old_share, new_share, years, shares, cap } = step
-  tax: Amount = @tax + (note?.tax else 0)
-  in_full_before = replace(edit in_full, at_mean_share(tax, shares, @period))
-  total = if cap is some(limit) { capped(in_full, limit, tax, @period) } else { in_full }
-  amount = total - @reclaimed()
-  usual = in_full - in_full_before
-  uncapped: Money? = if amount == usual { none } else { usual }
-  @tax = tax
-  @lines.push(Line {
-    purchase: @purchase,
+  Trace { year, reason, old_share, new_share, years, ref, tax } = take trace
+  amount = after.total - @history.reclaimed()
+  uncapped = after.uncapped_total - @uncapped_total
+  @uncapped_total = after.uncapped_total
+  @history.tax = after.tax
+  @history.lines.push(Line {
+    purchase: @history.purchase,
     year,
     reason,
     old_share,
     new_share,
     years,
     amount,
-    total,
-    ref: note?.ref,
-    tax: note?.tax,
-    uncapped,
+    total: after.total,
+    ref,
+    tax,
+    uncapped: if uncapped == amount { none } else { uncapped },
   })
+}
+
+// An amendment is shown as going from nothing to the standing share, which is the mean of the
+// latest step's shares, over the whole period.
+fn amendment_trace(year: Year, reason: Reason, latest: Step, period: Period) -> Trace {
+  proved require latest.shares <= period * whole
+
+  claim guarantees.is_rounded_mean(result.new_share, latest.shares, period)
+
+  standing = Points.units(latest.shares).div(period, :half_up)
+  Trace { year, reason, old_share: 0, new_share: standing, years: period }
 }
 
 // The sale's part of a total is worked out from the tax so far, and not kept from the sale's line,
 // so that a later note ends where the corrected tax would have.
-fn capped(in_full: Amount, cap: Cap, tax: Amount, period: Period) -> Amount {
-  proved require cap.shares_before <= period * whole
+fn balance_at(step: Step, tax: Amount, period: Period) -> Balance {
+  proved require fits(step, period)
 
+  claim result.tax == tax and result.total <= tax
+  claim result.total.units == guarantees.total_at(step, tax.units, period)
+  claim result.uncapped_total.units == guarantees.mean_share(tax.units, step.shares, period)
+
+  uncapped_total = at_mean_share(tax, step.shares, period)
+  cap = step.cap else return Balance { tax, total: uncapped_total, uncapped_total }
   before_sale = at_mean_share(tax, cap.shares_before, period)
-  before_sale + min(in_full - before_sale, cap.tax_charged)
+  total = before_sale + min(uncapped_total - before_sale, cap.tax_charged)
+  Balance { tax, total, uncapped_total }
 }
 
 fn at_mean_share(tax: Amount, shares: Size, period: Period) -> Amount {

@@ -195,12 +195,12 @@ pub proof fn every_cap_is_shown(books: Books, without_cap: Books, at: Size) {
   }
 }
 
-spec fn shows_caps(lines: [Line], usual: [Line]) -> Bool {
-  lines.size == usual.size and every i in 0..lines.size {
-    if lines[i].amount == usual[i].amount {
+spec fn shows_caps(lines: [Line], uncapped: [Line]) -> Bool {
+  lines.size == uncapped.size and every i in 0..lines.size {
+    if lines[i].amount == uncapped[i].amount {
       lines[i].uncapped is none
     } else {
-      lines[i].uncapped == usual[i].amount
+      lines[i].uncapped == uncapped[i].amount
     }
   }
 }

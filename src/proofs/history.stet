@@ -37,6 +37,13 @@ spec fn can_merge(entries: Entries, booked: Int) -> Bool {
     and every noted in 0..=notes.size { 0 <= tax_so_far(entries, noted) <= Int.max_value() }
 }
 
+// A line of this year and reason would be in order at the history's end.
+spec fn can_add(history: History, year: Int, reason: Reason) -> Bool {
+  last = history.lines.last() else return true
+  place(last.year, last.reason) <= place(year, reason)
+    and reason is not (:provisional | :late_invoice)
+}
+
 // Neither the next step nor the next note belongs before this line.
 spec fn comes_first(line: Line, reached: Int, noted: Int, entries: Entries) -> Bool {
   here = place(line.year, line.reason)

@@ -814,7 +814,7 @@ proof fn same_but_for_cap(
   until = Cutoff { last: years[0].year + years.size - 1, is_closed: true }
   same_entries_but_for_cap(a, b, until)
   prove every line in b.history.lines { line.uncapped is none }
-  same_usual_amounts(
+  same_uncapped_amounts(
     a.history.lines,
     entries_of(a),
     b.history.lines,
@@ -883,7 +883,7 @@ proof fn same_entries_but_for_cap(a: Followed, b: Followed, until: Cutoff) {
     == b_steps.find_last_where(step => step.year < booked)
 }
 
-proof fn same_usual_amounts(
+proof fn same_uncapped_amounts(
   a: [Line],
   a_entries: Entries,
   b: [Line],
@@ -899,7 +899,7 @@ proof fn same_usual_amounts(
 
   if count > 0 {
     i = count - 1
-    same_usual_amounts(a, a_entries, b, b_entries, i)
+    same_uncapped_amounts(a, a_entries, b, b_entries, i)
     history.line_is_right(a, a_entries, i)
     history.line_is_right(b, b_entries, i)
 
