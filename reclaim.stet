@@ -70,7 +70,7 @@ pub fn settle(books: Books) -> Report fails Problem {
   claim if succeeds {
     tax_years = returns.tax_years_of(result.years)
     calendar.come_from(tax_years, books.years, books.rules.rounding)
-      and guarantees.all_hold(result.histories, books, tax_years)
+      and guarantees.follows_every_purchase(result.histories, books, tax_years)
   }
 
   claim if succeeds { guarantees.traces_every_line(result.years, result.histories) }

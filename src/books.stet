@@ -27,7 +27,7 @@ pub fn follow_purchases(books: Books, years: [TaxYear]) -> List<History> {
   proved require validity.total_tax(books.purchases) <= Int.max_value()
   proved require validity.are_good_purchases(books.purchases, books.rules, first_year, years.size)
 
-  claim guarantees.all_hold(result, books, years)
+  claim guarantees.follows_every_purchase(result, books, years)
   claim headroom.all_peaks(result) <= validity.total_tax(books.purchases)
 
   var histories = List<History>()
@@ -43,7 +43,7 @@ fn follow_purchase(purchase: Purchase, rules: Rules, years: [TaxYear]) -> Histor
   proved require calendar.is_run(years) and validity.most_tax(purchase) <= Int.max_value()
   proved require validity.is_good_purchase(purchase, rules, years.first()?.year else 0, years.size)
 
-  claim guarantees.hold_for(result, purchase, rules, years)
+  claim guarantees.follows_supplied_rules(result, purchase, rules, years)
 
   start = purchase.year - years[0].year
   history.follow(purchase, years[start..], period_of(purchase, rules), rules.threshold)

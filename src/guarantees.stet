@@ -9,14 +9,19 @@ import ./returns { YearReturn }
 import ./validity { booked_in }
 
 // Every purchase has its history, in the same order.
-pub spec fn all_hold(histories: [History], books: Books, years: [TaxYear]) -> Bool {
+pub spec fn follows_every_purchase(histories: [History], books: Books, years: [TaxYear]) -> Bool {
   histories.size == books.purchases.size and every i in 0..histories.size {
-    hold_for(histories[i], books.purchases[i], books.rules, years)
+    follows_supplied_rules(histories[i], books.purchases[i], books.rules, years)
   }
 }
 
 // The history keeps the rules, with the period and the threshold that were supplied.
-pub spec fn hold_for(history: History, purchase: Purchase, rules: Rules, years: [TaxYear]) -> Bool {
+pub spec fn follows_supplied_rules(
+  history: History,
+  purchase: Purchase,
+  rules: Rules,
+  years: [TaxYear],
+) -> Bool {
   first = years.first() else return false
   start = purchase.year - first.year
   if not (0 <= start < years.size) { return false }
@@ -52,7 +57,7 @@ pub spec fn is_history_of(
         and lines[i].year < purchase.year + years.size
         and lines[i].total.units <= validity.most_tax(purchase)
         and is_fair(lines[i], purchase.tax.units + noted_tax(lines[..i + 1]), period, threshold)
-        and is_capped(lines[i], purchase)
+        and keeps_to_cap(lines[i], purchase)
         and gains_at_most_tax_charged(
           lines[i],
           purchase.tax.units + noted_tax(lines[..i + 1]),
@@ -141,7 +146,7 @@ pub spec fn is_fair_adjustment(
 // Rule 9. A sale's line is for at most the tax charged. It gives another amount only if it
 // was lowered from that to just the tax charged. Only a note's or a late invoice's line can give
 // one too, and rule 11 says when.
-pub spec fn is_capped(line: Line, purchase: Purchase) -> Bool {
+pub spec fn keeps_to_cap(line: Line, purchase: Purchase) -> Bool {
   charged = purchase.sold?.tax_charged else return line.uncapped is none
   if is_note(line.reason) or line.reason is :late_invoice { return true }
   if line.reason is not :sale { return line.uncapped is none }
@@ -163,7 +168,7 @@ pub spec fn gains_at_most_tax_charged(
   charged = sale.tax_charged else return true
   unsold = steps.find_last_where(step => step.reason is not :sale) else return false
   if line.reason is :sale or line.year > sale.year {
-    line.total.units <= mean_share(tax, steps[unsold].shares, period) + charged.units
+    line.total.units <= cents_at_mean_share(tax, steps[unsold].shares, period) + charged.units
   }
 }
 
@@ -191,23 +196,23 @@ pub spec fn entries_for(purchase: Purchase, steps: [Step], period: Int) -> Entri
 pub spec fn shows_everything(lines: [Line], entries: Entries) -> Bool {
   lines.size == entries.steps.size + entries.notes.size
     and note_count(lines) == entries.notes.size
-    and are_right(lines, entries)
+    and shows_entries_in_turn(lines, entries)
 }
 
 pub spec fn note_count(lines: [Line]) -> Int { lines.count(line => is_note(line.reason)) }
 
-pub spec fn are_right(lines: [Line], entries: Entries) -> Bool {
+pub spec fn shows_entries_in_turn(lines: [Line], entries: Entries) -> Bool {
   opaque
   every i in 0..lines.size {
     noted = note_count(lines[..i + 1])
-    is_right(lines[i], i - noted, noted, entries)
+    shows_entry(lines[i], i - noted, noted, entries)
   }
 }
 
 // With this line, the step at `reached` stands, and the first `noted` notes have been applied.
 // Rounding never drifts, since its total is worked out from just those. A year's notes come before
 // its other steps, and after the first line.
-pub spec fn is_right(line: Line, reached: Int, noted: Int, entries: Entries) -> Bool {
+pub spec fn shows_entry(line: Line, reached: Int, noted: Int, entries: Entries) -> Bool {
   Entries { period, steps, notes, .. } = entries
   if not (0 <= reached < steps.size and 0 <= noted <= notes.size) { return false }
   step = steps[reached]
@@ -255,28 +260,28 @@ pub spec fn shows_cap(line: Line, uncapped: Int) -> Bool {
 // What would be reclaimed with no cap, in cents. It's nothing before the first step.
 pub spec fn uncapped_total(reached: Int, noted: Int, entries: Entries) -> Int {
   step = entries.steps.get(reached) else return 0
-  mean_share(tax_so_far(entries, noted), step.shares, entries.period)
+  cents_at_mean_share(tax_so_far(entries, noted), step.shares, entries.period)
 }
 
 // What's reclaimed while this step stands, in cents.
 pub spec fn total_at(step: Step, tax: Int, period: Int) -> Int {
-  uncapped = mean_share(tax, step.shares, period)
+  uncapped = cents_at_mean_share(tax, step.shares, period)
   cap = step.cap else return uncapped
-  min(uncapped, mean_share(tax, cap.shares_before, period) + cap.tax_charged.units)
+  min(uncapped, cents_at_mean_share(tax, cap.shares_before, period) + cap.tax_charged.units)
 }
 
 // The tax at the mean of a period's shares, which add up to `shares`, to the nearest cent.
-pub spec fn mean_share(tax: Int, shares: Int, period: Int) -> Int {
+pub spec fn cents_at_mean_share(tax: Int, shares: Int, period: Int) -> Int {
   opaque
   divisor = period * 10_000
   if divisor <= 0 { 0 } else { (2 * tax * shares + divisor).floor_div(2 * divisor) }
 }
 
 // That formula does give the nearest cent, with a half going up.
-pub proof fn mean_share_is_nearest(total: Amount, tax: Int, shares: Int, period: Int) {
+pub proof fn mean_share_gives_nearest_cent(total: Amount, tax: Int, shares: Int, period: Int) {
   require period >= 1
 
-  claim (total.units == mean_share(tax, shares, period))
+  claim (total.units == cents_at_mean_share(tax, shares, period))
     == is_nearest_cent(total, tax * shares, period * 10_000)
 }
 

@@ -105,7 +105,7 @@ fn history_from(purchase: Purchase, steps: [Step], notes: [TaxNote], period: Per
     draft.add_step(steps[0])
   }
 
-  proof one_more_right([], draft.history.lines, 0, 0, entries)
+  proof one_more_entry([], draft.history.lines, 0, 0, entries)
 
   var reached = 0, noted = 0
   while reached + 1 < steps.size or noted < notes.size {
@@ -117,7 +117,7 @@ fn history_from(purchase: Purchase, steps: [Step], notes: [TaxNote], period: Per
     invariant draft.history.tax.units == tax_so_far(entries, noted)
     invariant draft.history.tax.units == purchase.tax.units + guarantees.noted_tax(lines)
     invariant draft.uncapped_total.units == guarantees.uncapped_total(reached, noted, entries)
-    invariant guarantees.are_right(lines, entries)
+    invariant guarantees.shows_entries_in_turn(lines, entries)
     invariant comes_first(lines[reached + noted], reached, noted, entries)
     decreases steps.size + notes.size - reached - noted
 
@@ -135,7 +135,7 @@ fn history_from(purchase: Purchase, steps: [Step], notes: [TaxNote], period: Per
       draft.add_step(steps[reached])
     }
 
-    proof one_more_right(before, draft.history.lines, reached, noted, entries)
+    proof one_more_entry(before, draft.history.lines, reached, noted, entries)
   }
 
   draft.history
@@ -234,7 +234,8 @@ fn balance_at(step: Step, tax: Amount, period: Period) -> Balance {
 
   claim result.tax == tax and result.total <= tax
   claim result.total.units == guarantees.total_at(step, tax.units, period)
-  claim result.uncapped_total.units == guarantees.mean_share(tax.units, step.shares, period)
+  claim result.uncapped_total.units
+    == guarantees.cents_at_mean_share(tax.units, step.shares, period)
 
   uncapped_total = at_mean_share(tax, step.shares, period)
   cap = step.cap else return Balance { tax, total: uncapped_total, uncapped_total }
@@ -246,7 +247,7 @@ fn balance_at(step: Step, tax: Amount, period: Period) -> Balance {
 fn at_mean_share(tax: Amount, shares: Size, period: Period) -> Amount {
   proved require shares <= period * whole
 
-  claim result.units == guarantees.mean_share(tax.units, shares, period) and result <= tax
+  claim result.units == guarantees.cents_at_mean_share(tax.units, shares, period) and result <= tax
 
   fraction_of(tax, shares, period * whole)
 }

@@ -51,13 +51,13 @@ spec fn comes_first(line: Line, reached: Int, noted: Int, entries: Entries) -> B
     and if entries.notes.get(noted) is some(note) { here <= place(note.year, :credit_note) }
 }
 
-proof fn one_more_right(before: [Line], after: [Line], reached: Int, noted: Int, entries: Entries) {
+proof fn one_more_entry(before: [Line], after: [Line], reached: Int, noted: Int, entries: Entries) {
   require after.size == before.size + 1 and after[..before.size] == before
-  require guarantees.are_right(before, entries)
+  require guarantees.shows_entries_in_turn(before, entries)
   require before.size == reached + noted and note_count(after) == noted
-  require guarantees.is_right(after[before.size], reached, noted, entries)
+  require guarantees.shows_entry(after[before.size], reached, noted, entries)
 
-  claim guarantees.are_right(after, entries)
+  claim guarantees.shows_entries_in_turn(after, entries)
 }
 
 pub proof fn course_is_in_order(
@@ -84,17 +84,17 @@ pub proof fn course_is_in_order(
 }
 
 // What's right for one line, with all that the lines so far add to the tax.
-pub proof fn line_is_right(lines: [Line], entries: Entries, i: Int) {
-  require guarantees.are_right(lines, entries) and 0 <= i < lines.size
+pub proof fn line_shows_entry(lines: [Line], entries: Entries, i: Int) {
+  require guarantees.shows_entries_in_turn(lines, entries) and 0 <= i < lines.size
 
   spec noted = note_count(lines[..i + 1])
 
-  claim guarantees.is_right(lines[i], i - noted, noted, entries)
+  claim guarantees.shows_entry(lines[i], i - noted, noted, entries)
   claim noted == note_count(lines[..i]) + if is_note(lines[i].reason) { 1 } else { 0 }
 }
 
 pub proof fn notes_add_up(lines: [Line], entries: Entries, count: Int) {
-  require guarantees.are_right(lines, entries) and 0 <= count <= lines.size
+  require guarantees.shows_entries_in_turn(lines, entries) and 0 <= count <= lines.size
 
   claim entries.invoiced + guarantees.noted_tax(lines[..count])
     == tax_so_far(entries, note_count(lines[..count]))
@@ -117,7 +117,7 @@ proof fn keeps_the_rules(
   require course.can_follow(purchase, years) and can_book(purchase, years)
   require guarantees.is_course(steps, purchase, years, period, threshold)
   require notes == entries.notes and is_permutation(notes, purchase.tax_notes)
-  require guarantees.are_right(lines, entries)
+  require guarantees.shows_entries_in_turn(lines, entries)
 
   claim tax_so_far(entries, notes.size) == validity.tax_after(purchase, purchase.tax_notes)
   claim every i in 0..lines.size {
@@ -130,7 +130,7 @@ proof fn keeps_the_rules(
         period,
         threshold,
       )
-      and guarantees.is_capped(lines[i], purchase)
+      and guarantees.keeps_to_cap(lines[i], purchase)
       and guarantees.gains_at_most_tax_charged(
         lines[i],
         purchase.tax.units + guarantees.noted_tax(lines[..i + 1]),
@@ -143,14 +143,14 @@ proof fn keeps_the_rules(
   prove every i in 0..lines.size {
     guarantees.is_timely(lines[i], purchase, period) and lines[i].year < purchase.year + years.size
   } by {
-    line_is_right(lines, entries, i)
+    line_shows_entry(lines, entries, i)
     course_is_in_order(steps, purchase, years, period, threshold)
   }
 
   prove every i in 0..lines.size { lines[i].total.units <= validity.most_tax(purchase) } by {
     validity.stays_under_most_tax(purchase, notes)
     noted = note_count(lines[..i + 1])
-    line_is_right(lines, entries, i)
+    line_shows_entry(lines, entries, i)
     mean_is_within(tax_so_far(entries, noted), entries.steps[i - noted].shares, period)
   }
 
@@ -166,7 +166,7 @@ proof fn keeps_the_rules(
     line_is_fair(history, purchase, entries, steps, threshold, i)
   }
 
-  prove every i in 0..lines.size { guarantees.is_capped(lines[i], purchase) } by {
+  prove every i in 0..lines.size { guarantees.keeps_to_cap(lines[i], purchase) } by {
     line_is_fair(history, purchase, entries, steps, threshold, i)
   }
 
@@ -181,14 +181,14 @@ proof fn keeps_the_rules(
       period,
     )
   } by {
-    line_is_right(lines, entries, i)
+    line_shows_entry(lines, entries, i)
   }
 }
 
 proof fn mean_is_within(tax: Int, shares: Int, period: Int) {
   require period >= 1 and tax >= 0 and shares <= period * 10_000
 
-  claim guarantees.mean_share(tax, shares, period) <= tax
+  claim guarantees.cents_at_mean_share(tax, shares, period) <= tax
 }
 
 proof fn line_is_fair(
@@ -205,13 +205,13 @@ proof fn line_is_fair(
 
   require start >= 0 and entries.steps == steps[start..] and entries.period == period
   require start == 0 or entries.late_in is not none
-  require guarantees.are_right(lines, entries) and 0 <= i < lines.size
+  require guarantees.shows_entries_in_turn(lines, entries) and 0 <= i < lines.size
   require guarantees.adjusts_past_threshold(steps, period, threshold)
   require every at in 0..steps.size { (at < 2) == (steps[at].reason is :provisional | :settlement) }
   require guarantees.caps_only_the_sale(steps, purchase)
   require every at in 0..steps.size - 1 { steps[at].reason is not :sale }
 
-  claim guarantees.is_capped(lines[i], purchase)
+  claim guarantees.keeps_to_cap(lines[i], purchase)
   claim guarantees.is_fair(
     lines[i],
     tax_so_far(entries, note_count(lines[..i + 1])),
@@ -219,7 +219,7 @@ proof fn line_is_fair(
     threshold,
   )
 
-  line_is_right(lines, entries, i)
+  line_shows_entry(lines, entries, i)
   line = lines[i]
   noted = note_count(lines[..i + 1])
   tax = tax_so_far(entries, noted)
@@ -227,7 +227,7 @@ proof fn line_is_fair(
   if line.reason is :provisional | :settlement {
     same_share_each_year(line.total, tax, line.new_share, period)
   } else if line.reason is :yearly_use | :sale {
-    line_is_right(lines, entries, i - 1)
+    line_shows_entry(lines, entries, i - 1)
     prove line.amount.units == line.total.units - lines[i - 1].total.units
     gap_is_fair(tax, steps[at - 1].shares, steps[at], period, threshold)
   }
@@ -235,7 +235,8 @@ proof fn line_is_fair(
 
 // The mean of a period in which every year has one share is that share.
 proof fn same_share_each_year(total: Amount, tax: Int, share: Percent, period: Int) {
-  require period >= 1 and total.units == guarantees.mean_share(tax, period * share.units, period)
+  require period >= 1
+    and total.units == guarantees.cents_at_mean_share(tax, period * share.units, period)
 
   claim amounts.is_nearest_cent(total, tax * share.units, 10_000)
 }
@@ -244,7 +245,8 @@ proof fn gap_is_fair(tax: Int, shares: Int, step: Step, period: Int, threshold: 
   require period >= 1 and step.shares == shares + guarantees.counted_change(step, threshold)
 
   claim guarantees.is_fair_adjustment(
-    guarantees.mean_share(tax, step.shares, period) - guarantees.mean_share(tax, shares, period),
+    guarantees.cents_at_mean_share(tax, step.shares, period)
+      - guarantees.cents_at_mean_share(tax, shares, period),
     tax,
     step.new_share.units - step.old_share.units,
     step.years,

@@ -7,7 +7,7 @@ spec fn tax_years_of(report: Report) -> [TaxYear] { returns.tax_years_of(report.
 // What `settle` claims of these books and their report.
 spec fn is_report_of(report: Report, books: Books) -> Bool {
   calendar.come_from(tax_years_of(report), books.years, books.rules.rounding)
-    and guarantees.all_hold(report.histories, books, tax_years_of(report))
+    and guarantees.follows_every_purchase(report.histories, books, tax_years_of(report))
     and guarantees.traces_every_line(report.years, report.histories)
 }
 
@@ -65,7 +65,7 @@ proof fn claim_comes_first(
   years: [TaxYear],
   line: Line,
 ) {
-  require guarantees.hold_for(history, purchase, rules, years)
+  require guarantees.follows_supplied_rules(history, purchase, rules, years)
   require history.lines.has(line) and line.reason is :provisional
 
   claim line == history.lines[0] and line.year == purchase.year
@@ -84,8 +84,8 @@ proof fn same_claim(
   b_years: [TaxYear],
   at: Size,
 ) {
-  require guarantees.hold_for(a, a_purchase, a_rules, a_years)
-  require guarantees.hold_for(b, b_purchase, b_rules, b_years)
+  require guarantees.follows_supplied_rules(a, a_purchase, a_rules, a_years)
+  require guarantees.follows_supplied_rules(b, b_purchase, b_rules, b_years)
   require is_bought_alike(a_purchase, a_rules, b_purchase, b_rules)
   require a_years[0].year == b_years[0].year and a_purchase.year == a_years[0].year + at
   require a_years[at].estimate == b_years[at].estimate
@@ -101,7 +101,9 @@ proof fn first_line(followed: Followed) {
   spec purchase = followed.purchase
   spec lines = followed.history.lines
 
-  require guarantees.hold_for(followed.history, purchase, followed.rules, followed.years)
+  require guarantees.follows_supplied_rules(
+    followed.history, purchase, followed.rules, followed.years,
+  )
 
   spec estimated =
     purchase.use.share(followed.years[purchase.year - followed.years[0].year].estimate)
@@ -120,7 +122,7 @@ proof fn first_line(followed: Followed) {
       and amounts.is_nearest_cent(lines[0].total, purchase.tax.units * estimated.units, 10_000)
   }
 
-  history.line_is_right(lines, entries_of(followed), 0)
+  history.line_shows_entry(lines, entries_of(followed), 0)
 }
 
 proof fn same_tax_years(
@@ -147,13 +149,13 @@ spec data Followed { purchase: Purchase, history: History, rules: Rules, years: 
 spec fn is_sound(followed: Followed) -> Bool {
   Followed { purchase, history, rules, years } = followed
   calendar.is_run(years)
-    and guarantees.hold_for(history, purchase, rules, years)
+    and guarantees.follows_supplied_rules(history, purchase, rules, years)
     and validity.is_good_purchase(purchase, rules, years[0].year, years.size)
 }
 
 spec fn course_of(followed: Followed) -> [Step] {
   Followed { purchase, history, rules, years } = followed
-  if not guarantees.hold_for(history, purchase, rules, years) { return [] }
+  if not guarantees.follows_supplied_rules(history, purchase, rules, years) { return [] }
   course.steps_of(purchase, years[purchase.year - years[0].year..], history.period, rules.threshold)
 }
 
@@ -444,10 +446,10 @@ proof fn same_next_line(
   claim have_same_first(a_entries, b_entries, i + 1, note_count(a.lines[..i + 1]))
 
   noted = note_count(a.lines[..i + 1])
-  history.line_is_right(a.lines, a_entries, i)
+  history.line_shows_entry(a.lines, a_entries, i)
 
   prove have_same_first(a_entries, b_entries, i + 1, noted)
-  history.line_is_right(b.lines, b_entries, i)
+  history.line_shows_entry(b.lines, b_entries, i)
   prove is_note(a.lines[i].reason) == is_note(b.lines[i].reason)
   shares = a_entries.steps[i - noted].shares
   one_rounded_mean(a.lines[i].new_share, b.lines[i].new_share, shares, a_entries.period)
@@ -900,8 +902,8 @@ proof fn same_uncapped_amounts(
   if count > 0 {
     i = count - 1
     same_uncapped_amounts(a, a_entries, b, b_entries, i)
-    history.line_is_right(a, a_entries, i)
-    history.line_is_right(b, b_entries, i)
+    history.line_shows_entry(a, a_entries, i)
+    history.line_shows_entry(b, b_entries, i)
 
     // The years decide whether a note or a step comes next, and those agree.
     prove is_note(a[i].reason) == is_note(b[i].reason)
