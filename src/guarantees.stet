@@ -3,7 +3,7 @@
 // notes, and the rules that each of those lines keeps. The first two are in this module's parts.
 part guarantees/course, guarantees/entries
 
-import ./amounts { Amount, Percent, is_nearest_cent }
+import ./amounts { Amount, Money, Percent, is_nearest_cent }
 import ./books { Books, Rules }
 import ./calendar { TaxYear }
 import ./course { Step }
@@ -120,14 +120,8 @@ pub spec fn is_fair(line: Line, tax: Int, period: Int, threshold: Percent) -> Bo
   change = line.new_share.units - line.old_share.units
   match line.reason {
     :provisional | :settlement => is_nearest_cent(line.total, tax * line.new_share.units, 10_000)
-    :yearly_use | :sale => is_fair_adjustment(
-      (line.uncapped else line.amount).units,
-      tax,
-      change,
-      line.years,
-      period,
-      threshold,
-    )
+    :yearly_use | :sale =>
+      is_fair_adjustment(uncapped_amount(line).units, tax, change, line.years, period, threshold)
     :late_invoice | :credit_note | :debit_note => true
   }
 }
@@ -147,15 +141,32 @@ pub spec fn is_fair_adjustment(
   -divisor < cents * divisor - tax * change * years < divisor
 }
 
-// Rule 9. A sale's line is for at most the tax charged. It gives another amount only if it
-// was lowered from that to just the tax charged. Only a note's or a late invoice's line can give
-// one too, and rule 11 says when.
+// Rule 11, which is all that `uncapped` means. A line has it just when its amount would differ
+// without the cap, and then it gives that other amount. The line leaves the purchase at the step
+// `reached`, with `noted` notes applied.
+pub spec fn shows_uncapped(line: Line, reached: Int, noted: Int, entries: Entries) -> Bool {
+  before = if is_note(line.reason) {
+    uncapped_total(reached, noted - 1, entries)
+  } else {
+    uncapped_total(reached - 1, noted, entries)
+  }
+
+  uncapped_amount(line).units == uncapped_total(reached, noted, entries) - before
+    and line.uncapped != line.amount
+}
+
+pub spec fn uncapped_amount(line: Line) -> Money { line.uncapped else line.amount }
+
+// Rule 9. A sale's line is for its uncapped amount, or for the tax charged if that's less. The cap
+// changes no other line, except for a note or a late invoice, which the next rule limits.
 pub spec fn keeps_to_cap(line: Line, purchase: Purchase) -> Bool {
-  charged = purchase.sold?.tax_charged else return line.uncapped is none
-  if is_note(line.reason) or line.reason is :late_invoice { return true }
-  if line.reason is not :sale { return line.uncapped is none }
-  uncapped = line.uncapped else return line.amount <= charged
-  line.amount == charged and uncapped > charged
+  uncapped = uncapped_amount(line)
+  charged = purchase.sold?.tax_charged else return line.amount == uncapped
+  match line.reason {
+    :sale => line.amount == min(uncapped, charged)
+    :provisional | :settlement | :yearly_use => line.amount == uncapped
+    :late_invoice | :credit_note | :debit_note => true
+  }
 }
 
 // Rule 9, as the tax office sees it. Whatever line follows a sale, the total is at most the tax

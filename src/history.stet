@@ -191,11 +191,6 @@ fn Draft.add_line(edit self, take trace: Trace, after: Balance) {
   proved require can_add(@history, trace.year, trace.reason) and after.total <= after.tax
   proved require after.tax.units == @history.tax.units + (trace.tax?.units else 0)
 
-  claim guarantees.shows_cap(
-    @history.lines[@history.lines.size - 1],
-    after.uncapped_total.units - old @uncapped_total.units,
-  )
-
   Trace { year, reason, old_share, new_share, years, ref, tax } = take trace
   amount = after.total - @history.reclaimed()
   uncapped = after.uncapped_total - @uncapped_total

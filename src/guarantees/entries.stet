@@ -45,15 +45,8 @@ pub spec fn shows_entry(line: Line, reached: Int, noted: Int, entries: Entries) 
   Entries { period, steps, notes, .. } = entries
   if not (0 <= reached < steps.size and 0 <= noted <= notes.size) { return false }
   step = steps[reached]
-  if not shows_total(line, step, tax_so_far(entries, noted), period) { return false }
-
-  before = if is_note(line.reason) {
-    uncapped_total(reached, noted - 1, entries)
-  } else {
-    uncapped_total(reached - 1, noted, entries)
-  }
-
-  if not shows_cap(line, uncapped_total(reached, noted, entries) - before) { return false }
+  if line.total.units != total_at(step, tax_so_far(entries, noted), period) { return false }
+  if not shows_uncapped(line, reached, noted, entries) { return false }
 
   if is_note(line.reason) {
     return noted >= 1
@@ -74,16 +67,6 @@ pub spec fn shows_entry(line: Line, reached: Int, noted: Int, entries: Entries) 
 
 pub spec fn tax_so_far(entries: Entries, noted: Int) -> Int {
   entries.invoiced + entries.notes.first_items(noted).sum(note => note.tax.units)
-}
-
-pub spec fn shows_total(line: Line, step: Step, tax: Int, period: Int) -> Bool {
-  line.total.units == total_at(step, tax, period)
-}
-
-// Rule 11. The line gives `uncapped`, its amount in cents without the cap, unless it's for just
-// that.
-pub spec fn shows_cap(line: Line, uncapped: Int) -> Bool {
-  (line.uncapped else line.amount).units == uncapped and line.uncapped != line.amount
 }
 
 // What would be reclaimed with no cap, in cents. It's nothing before the first step.

@@ -815,7 +815,7 @@ proof fn same_but_for_cap(
   prove is_sound(a) and is_sound(b) and a.years == b.years
   until = Cutoff { last: years[0].year + years.size - 1, is_closed: true }
   same_entries_but_for_cap(a, b, until)
-  prove every line in b.history.lines { line.uncapped is none }
+  prove every line in b.history.lines { line.amount == guarantees.uncapped_amount(line) }
   same_uncapped_amounts(
     a.history.lines,
     entries_of(a),
@@ -894,10 +894,10 @@ proof fn same_uncapped_amounts(
 ) {
   require guarantees.shows_everything(a, a_entries) and guarantees.shows_everything(b, b_entries)
   require differ_only_in_cap(a_entries, b_entries) and 0 <= count <= a.size
-  require every line in b { line.uncapped is none }
+  require every line in b { line.amount == guarantees.uncapped_amount(line) }
 
   claim note_count(a[..count]) == note_count(b[..count])
-  claim every i in 0..count { guarantees.shows_cap(a[i], b[i].amount.units) }
+  claim shows_caps(a[..count], b[..count])
 
   if count > 0 {
     i = count - 1
