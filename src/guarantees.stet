@@ -57,19 +57,27 @@ pub spec fn is_history_of(
     and history.tax.units == validity.tax_after(purchase, purchase.tax_notes)
     and history.tax.units == purchase.tax.units + noted_tax(lines)
     and every i in 0..lines.size {
-      is_timely(lines[i], purchase, period)
-        and lines[i].year < purchase.year + years.size
-        and lines[i].total.units <= validity.most_tax(purchase)
-        and is_fair(lines[i], purchase.tax.units + noted_tax(lines[..i + 1]), period, threshold)
-        and keeps_to_cap(lines[i], purchase)
-        and gains_at_most_tax_charged(
-          lines[i],
-          purchase.tax.units + noted_tax(lines[..i + 1]),
-          purchase,
-          steps,
-          period,
-        )
+      line_keeps_rules(history, i, purchase, steps, years, threshold)
     }
+}
+
+// All that's promised of the history's line at `i`, besides that it shows its step or its note.
+pub spec fn line_keeps_rules(
+  history: History,
+  i: Int,
+  purchase: Purchase,
+  steps: [Step],
+  years: [TaxYear],
+  threshold: Percent,
+) -> Bool {
+  line = history.lines.get(i) else return false
+  tax = purchase.tax.units + noted_tax(history.lines[..i + 1])
+  is_timely(line, purchase, history.period)
+    and line.year < purchase.year + years.size
+    and line.total.units <= validity.most_tax(purchase)
+    and is_fair(line, tax, history.period, threshold)
+    and keeps_to_cap(line, purchase)
+    and gains_at_most_tax_charged(line, tax, purchase, steps, history.period)
 }
 
 // Rule 1. After every line, the amounts so far add up to between zero and the tax after the notes

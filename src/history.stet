@@ -70,35 +70,38 @@ pub fn follow(purchase: Purchase, years: [TaxYear], period: Period, threshold: P
 
   steps = course.steps_of(purchase, years, period, threshold)
   notes = purchase.notes_in_order()
-
-  // The steps before the booked year have no lines. A late invoice claims what they came to.
-  booked = purchase.booked_year()
-  start = steps.find_last_where(step => step.year < booked) else 0
-  spec entries = guarantees.entries_for(purchase, steps, period)
-  prove entries == entries_of(purchase, steps[start..], notes, period)
   proof course_is_in_order(steps, purchase, years, period, threshold)
   proof validity.stays_under_most_tax(purchase, notes)
-  history = history_from(purchase, steps[start..], notes, period)
-  proof keeps_the_rules(history, purchase, steps, notes, years, threshold)
+  history = history_from(purchase, steps, notes, period)
+  proof keeps_the_rules(history, purchase, steps, years, threshold)
   history
 }
 
-// Gives a line to each step and each note. Only the first step may be from before the booked year.
-fn history_from(purchase: Purchase, steps: [Step], notes: [TaxNote], period: Period) -> History {
-  spec entries = entries_of(purchase, steps, notes, period)
+// Gives a line to each note, and to each step from the booked year on.
+fn history_from(
+  purchase: Purchase,
+  all_steps: [Step],
+  notes: [TaxNote],
+  period: Period,
+) -> History {
+  spec entries = guarantees.entries_for(purchase, all_steps, period)
 
-  proved require can_merge(entries, validity.booked_in(purchase))
+  proved require notes == entries.notes and can_merge(entries, validity.booked_in(purchase))
 
   claim never panics
   claim terminates
   claim result.purchase == purchase.id and result.period == period
-  claim result.tax.units == guarantees.tax_so_far(entries, notes.size)
+  claim result.tax.units == tax_so_far(entries, notes.size)
   claim result.tax.units == purchase.tax.units + guarantees.noted_tax(result.lines)
   claim guarantees.shows_everything(result.lines, entries)
 
+  // The steps before the booked year have no lines. A late invoice claims what they came to.
+  booked = purchase.booked_year()
+  steps = all_steps[(all_steps.find_last_where(step => step.year < booked) else 0)..]
+  prove steps == entries.steps
+
   var draft = Draft { history: History { purchase: purchase.id, tax: purchase.tax, period } }
   draft.history.lines.reserve_exact(steps.size + notes.size)
-  booked = purchase.booked_year()
   if booked > purchase.year {
     draft.add_late_invoice(booked, steps[0])
   } else {

@@ -9,12 +9,6 @@ pub spec fn can_book(purchase: Purchase, years: [TaxYear]) -> Bool {
     and validity.are_good_notes(purchases.applied(purchase.tax_notes), purchase, end)
 }
 
-spec fn entries_of(purchase: Purchase, steps: [Step], notes: [TaxNote], period: Int) -> Entries {
-  booked = validity.booked_in(purchase)
-  late_in: Int? = if booked > purchase.year { booked } else { none }
-  Entries { invoiced: purchase.tax.units, period, late_in, steps, notes }
-}
-
 // None of the step's sums of shares is over 100% for each year.
 spec fn fits(step: Step, period: Int) -> Bool {
   step.shares <= period * 10_000
@@ -106,7 +100,6 @@ proof fn keeps_the_rules(
   history: History,
   purchase: Purchase,
   steps: [Step],
-  notes: [TaxNote],
   years: [TaxYear],
   threshold: Percent,
 ) {
@@ -116,72 +109,25 @@ proof fn keeps_the_rules(
 
   require course.can_follow(purchase, years) and can_book(purchase, years)
   require guarantees.is_course(steps, purchase, years, period, threshold)
-  require notes == entries.notes and is_permutation(notes, purchase.tax_notes)
+  require is_permutation(entries.notes, purchase.tax_notes)
   require guarantees.shows_entries_in_turn(lines, entries)
 
-  claim tax_so_far(entries, notes.size) == validity.tax_after(purchase, purchase.tax_notes)
+  claim tax_so_far(entries, entries.notes.size) == validity.tax_after(purchase, purchase.tax_notes)
   claim every i in 0..lines.size {
-    guarantees.is_timely(lines[i], purchase, period)
-      and lines[i].year < purchase.year + years.size
-      and lines[i].total.units <= validity.most_tax(purchase)
-      and guarantees.is_fair(
-        lines[i],
-        purchase.tax.units + guarantees.noted_tax(lines[..i + 1]),
-        period,
-        threshold,
-      )
-      and guarantees.keeps_to_cap(lines[i], purchase)
-      and guarantees.gains_at_most_tax_charged(
-        lines[i],
-        purchase.tax.units + guarantees.noted_tax(lines[..i + 1]),
-        purchase,
-        steps,
-        period,
-      )
-  }
-
-  prove every i in 0..lines.size {
-    guarantees.is_timely(lines[i], purchase, period) and lines[i].year < purchase.year + years.size
+    guarantees.line_keeps_rules(history, i, purchase, steps, years, threshold)
   } by {
+    // The line's date is that of its step or its note.
     line_shows_entry(lines, entries, i)
     course_is_in_order(steps, purchase, years, period, threshold)
-  }
 
-  prove every i in 0..lines.size { lines[i].total.units <= validity.most_tax(purchase) } by {
-    validity.stays_under_most_tax(purchase, notes)
+    // Its total is within the tax so far, which is within the most that the purchase can have.
     noted = note_count(lines[..i + 1])
-    line_shows_entry(lines, entries, i)
+    validity.stays_under_most_tax(purchase, entries.notes)
     mean_is_within(tax_so_far(entries, noted), entries.steps[i - noted].shares, period)
-  }
 
-  prove every i in 0..lines.size {
-    guarantees.is_fair(
-      lines[i],
-      purchase.tax.units + guarantees.noted_tax(lines[..i + 1]),
-      period,
-      threshold,
-    )
-  } by {
+    // Its amount is fair on that tax.
     notes_add_up(lines, entries, i + 1)
     line_is_fair(history, purchase, entries, steps, threshold, i)
-  }
-
-  prove every i in 0..lines.size { guarantees.keeps_to_cap(lines[i], purchase) } by {
-    line_is_fair(history, purchase, entries, steps, threshold, i)
-  }
-
-  // A line that's dated after a sale stands at the last step, which has the cap if the sale
-  // counted.
-  prove every i in 0..lines.size {
-    guarantees.gains_at_most_tax_charged(
-      lines[i],
-      purchase.tax.units + guarantees.noted_tax(lines[..i + 1]),
-      purchase,
-      steps,
-      period,
-    )
-  } by {
-    line_shows_entry(lines, entries, i)
   }
 }
 
