@@ -1,7 +1,13 @@
 // Rules 7, 8 and 11, as laws about two sets of books: what's been returned stays as it was,
 // whatever is entered afterward, it ends the same whenever it's entered, and it shows what a cap
 // changed. Only proofs use this.
-part proofs/stability
+
+// What the laws' proofs share.
+part proofs/stability/reports, proofs/stability/courses, proofs/stability/lines
+
+// A proof for each law.
+part proofs/stability/settled_years, proofs/stability/provisional_claims
+part proofs/stability/amendments, proofs/stability/on_time, proofs/stability/caps
 
 import ./amounts { Amount, Percent }
 import ./books { Books, Rules }

@@ -1,0 +1,129 @@
+// Why `every_cap_is_shown` holds.
+part of stability
+
+// Both have the same shares at each step, so their lines are merged alike, and have the same
+// amounts before any cap. Those are the amounts of the one that has none.
+proof fn same_but_for_cap(
+  books: Books,
+  first: Report,
+  without_cap: Books,
+  second: Report,
+  at: Size,
+) {
+  require is_report_of(first, books) and is_report_of(second, without_cap)
+  require validity.are_good(books) and validity.are_good(without_cap)
+  require has_it_without_cap(without_cap, books, at)
+
+  claim shows_caps(first.histories[at].lines, second.histories[at].lines)
+
+  years = tax_years_of(first)
+  same_tax_years(
+    years,
+    books.years,
+    tax_years_of(second),
+    without_cap.years,
+    books.rules.rounding,
+    years.size,
+  )
+
+  report_is_sound(first, books)
+  report_is_sound(second, without_cap)  // The argument is the same for each.
+  a = followed_at(first, books, at)
+  b = followed_at(second, without_cap, at)
+  prove is_sound(a) and is_sound(b) and a.years == b.years
+  until = Cutoff { last: years[0].year + years.size - 1, is_closed: true }
+  same_entries_but_for_cap(a, b, until)
+  prove every line in b.history.lines { line.amount == guarantees.uncapped_amount(line) }
+  same_uncapped_amounts(
+    a.history.lines,
+    entries_of(a),
+    b.history.lines,
+    entries_of(b),
+    a.history.lines.size,
+  )
+}
+
+spec fn have_same_shares(a: [Step], b: [Step]) -> Bool {
+  a.size == b.size
+    and every i in 0..a.size { a[i].year == b[i].year and a[i].shares == b[i].shares }
+}
+
+spec fn differ_only_in_cap(a: Entries, b: Entries) -> Bool {
+  a.invoiced == b.invoiced
+    and a.period == b.period
+    and a.notes == b.notes
+    and a.late_in == b.late_in
+    and have_same_shares(a.steps, b.steps)
+}
+
+proof fn same_shares(a: Followed, b: Followed, until: Cutoff, i: Int) {
+  spec a_steps = course_of(a)
+  spec b_steps = course_of(b)
+
+  require have_same_uses(a, b, until) and 0 <= i < a_steps.size
+  require until.is_closed and until.last == a.years[0].year + a.years.size - 1
+
+  claim i < b_steps.size
+    and a_steps[i].year == b_steps[i].year
+    and a_steps[i].shares == b_steps[i].shares
+
+  decreases i
+
+  period = a.history.period
+  years = a.years[a.purchase.year - a.years[0].year..]
+  history.course_is_in_order(a_steps, a.purchase, years, period, a.rules.threshold)
+  same_trace(a, a_steps, b, b_steps, until, i)
+  if i >= 2 { same_shares(a, b, until, i - 1) }
+  prove guarantees.adjusts_past_threshold(a_steps, period, a.rules.threshold)
+    and guarantees.adjusts_past_threshold(b_steps, period, a.rules.threshold)
+}
+
+proof fn same_entries_but_for_cap(a: Followed, b: Followed, until: Cutoff) {
+  require have_same_uses(a, b, until)
+    and a.years == b.years
+    and is_without_cap(b.purchase, a.purchase)
+  require until.is_closed and until.last == a.years[0].year + a.years.size - 1
+
+  claim differ_only_in_cap(entries_of(a), entries_of(b))
+
+  a_steps = course_of(a)
+  b_steps = course_of(b)
+  prove every i in 0..a_steps.size {
+    i < b_steps.size
+      and a_steps[i].year == b_steps[i].year
+      and a_steps[i].shares == b_steps[i].shares
+  } by {
+    same_shares(a, b, until, i)
+  }
+
+  if b_steps.size > 0 { same_shares(b, a, until, b_steps.size - 1) }
+  prove a.history.period == b.history.period
+  booked = booked_in(a.purchase)
+  prove a_steps.find_last_where(step => step.year < booked)
+    == b_steps.find_last_where(step => step.year < booked)
+}
+
+proof fn same_uncapped_amounts(
+  a: [Line],
+  a_entries: Entries,
+  b: [Line],
+  b_entries: Entries,
+  count: Int,
+) {
+  require guarantees.shows_everything(a, a_entries) and guarantees.shows_everything(b, b_entries)
+  require differ_only_in_cap(a_entries, b_entries) and 0 <= count <= a.size
+  require every line in b { line.amount == guarantees.uncapped_amount(line) }
+
+  claim note_count(a[..count]) == note_count(b[..count])
+  claim shows_caps(a[..count], b[..count])
+
+  if count > 0 {
+    i = count - 1
+    same_uncapped_amounts(a, a_entries, b, b_entries, i)
+    history.line_shows_entry(a, a_entries, i)
+    history.line_shows_entry(b, b_entries, i)
+
+    // The years decide whether a note or a step comes next, and those agree.
+    prove is_note(a[i].reason) == is_note(b[i].reason)
+  }
+}

@@ -1,0 +1,167 @@
+// A purchase has the same steps in two sets of books, for as long as they agree on its uses.
+part of stability
+
+// A point in time: the end of the year `last`, or else just before that year is closed.
+spec data Cutoff { last: Int, is_closed: Bool }
+
+spec fn last_place(until: Cutoff) -> Int {
+  place(until.last, if until.is_closed { :sale } else { :credit_note })
+}
+
+spec fn last_closed(until: Cutoff) -> Int {
+  if until.is_closed { until.last } else { until.last - 1 }
+}
+
+// Two purchases whose years and uses agree up to the cutoff, though their sales' caps may differ.
+spec fn have_same_uses(a: Followed, b: Followed, until: Cutoff) -> Bool {
+  if not (is_sound(a) and is_sound(b)) { return false }
+  at = until.last - a.years[0].year
+  closed = last_closed(until) - a.years[0].year + 1
+  0 <= at < min(a.years.size, b.years.size)
+    and a.years[0].year == b.years[0].year
+    and a.years[..closed] == b.years[..closed]
+    and a.years[at].estimate == b.years[at].estimate
+    and a.rules.threshold == b.rules.threshold
+    and starts_alike(a.purchase, a.rules, b.purchase, b.rules)
+    and has_uses_of(a.purchase, b.purchase, last_closed(until))
+    and has_uses_of(b.purchase, a.purchase, last_closed(until))
+}
+
+// Like `has_events_of`, but it leaves out the sale's tax charged.
+spec fn has_uses_of(purchase: Purchase, other: Purchase, last: Int) -> Bool {
+  other.use_changes.all(change => change.year > last or purchase.use_changes.has(change))
+    and if other.sold is some(sale) and sale.year <= last {
+      purchase.sold is some(own) and own.year == sale.year and own.treatment == sale.treatment
+    }
+}
+
+// Their caps agree too.
+spec fn are_used_alike(a: Followed, b: Followed, until: Cutoff) -> Bool {
+  have_same_uses(a, b, until)
+    and has_events_of(a.purchase, b.purchase, last_closed(until))
+    and has_events_of(b.purchase, a.purchase, last_closed(until))
+}
+
+// One purchase, in two sets of books that agree up to the cutoff.
+spec fn are_twins(a: Followed, b: Followed, until: Cutoff) -> Bool {
+  are_used_alike(a, b, until)
+    and booked_in(a.purchase) <= until.last
+    and is_bought_alike(a.purchase, a.rules, b.purchase, b.rules)
+    and have_same_notes(a.purchase, b.purchase, until.last)
+}
+
+// No year has two changes of use, so their order doesn't matter.
+proof fn same_use(a: Purchase, b: Purchase, end: Int, last: Int, year: Int) {
+  require validity.has_good_changes(a, end) and a.use == b.use and year <= last
+  require has_uses_of(a, b, last) and has_uses_of(b, a, last)
+
+  claim a.use_in(year) == b.use_in(year)
+}
+
+spec fn is_traced_alike(a: Step, b: Step) -> Bool {
+  a.year == b.year
+    and a.reason == b.reason
+    and a.old_share == b.old_share
+    and a.new_share == b.new_share
+    and a.years == b.years
+}
+
+spec fn has_course(followed: Followed, steps: [Step]) -> Bool {
+  Followed { purchase, history, rules, years } = followed
+  is_sound(followed)
+    and guarantees.is_course(
+      steps,
+      purchase,
+      years[purchase.year - years[0].year..],
+      history.period,
+      rules.threshold,
+    )
+}
+
+// If one has a step by the cutoff, the other has a step with the same trace in the same place.
+proof fn same_trace(
+  a: Followed,
+  a_steps: [Step],
+  b: Followed,
+  b_steps: [Step],
+  until: Cutoff,
+  i: Int,
+) {
+  require have_same_uses(a, b, until) and has_course(a, a_steps) and has_course(b, b_steps)
+  require 0 <= i < a_steps.size and place(a_steps[i].year, a_steps[i].reason) <= last_place(until)
+
+  claim i < b_steps.size and is_traced_alike(a_steps[i], b_steps[i])
+
+  end = a.years[0].year + a.years.size
+  start = a.purchase.year - a.years[0].year
+  period = a.history.period
+  history.course_is_in_order(a_steps, a.purchase, a.years[start..], period, a.rules.threshold)
+  prove guarantees.settles_at_true_share(a_steps, a.purchase, a.years[start])
+    and guarantees.settles_at_true_share(b_steps, b.purchase, b.years[start])
+  if i >= 1 {
+    prove a_steps[i].year <= last_closed(until) and a.years[start] == b.years[start]
+    same_use(a.purchase, b.purchase, end, last_closed(until), a.purchase.year)
+    prove b_steps.size >= 2 and is_traced_alike(a_steps[1], b_steps[1])
+  }
+
+  if i >= 2 {
+    prove guarantees.revisits_each_year(a_steps, a.purchase, a.years[start..], period)
+      and guarantees.revisits_each_year(b_steps, b.purchase, b.years[start..], period)
+    prove guarantees.settles_sale_once(a_steps, a.purchase, a.years[start..], period)
+      and guarantees.settles_sale_once(b_steps, b.purchase, b.years[start..], period)
+    if a_steps[i].reason is not :sale {
+      prove guarantees.is_yearly_step(a_steps[i], a.purchase, a.years[start + i - 1])
+      prove i < b_steps.size
+        and guarantees.is_yearly_step(b_steps[i], b.purchase, b.years[start + i - 1])
+    }
+
+    prove guarantees.adjusts_past_threshold(a_steps, period, a.rules.threshold)
+      and guarantees.adjusts_past_threshold(b_steps, period, a.rules.threshold)
+  }
+}
+
+// The traces fix the sums of the shares, and with the sale they fix its cap.
+proof fn same_step(
+  a: Followed,
+  a_steps: [Step],
+  b: Followed,
+  b_steps: [Step],
+  until: Cutoff,
+  i: Int,
+) {
+  require are_used_alike(a, b, until) and has_course(a, a_steps) and has_course(b, b_steps)
+  require 0 <= i < a_steps.size and place(a_steps[i].year, a_steps[i].reason) <= last_place(until)
+
+  claim i < b_steps.size and a_steps[i] == b_steps[i]
+
+  decreases i
+
+  period = a.history.period
+  same_trace(a, a_steps, b, b_steps, until, i)
+  if i >= 2 { same_step(a, a_steps, b, b_steps, until, i - 1) }
+  prove guarantees.adjusts_past_threshold(a_steps, period, a.rules.threshold)
+    and guarantees.adjusts_past_threshold(b_steps, period, a.rules.threshold)
+}
+
+// `b` has each of the steps that `a` has by the cutoff, in the same place.
+spec fn has_steps_of(b: [Step], a: [Step], until: Cutoff) -> Bool {
+  every i in 0..a.size {
+    if place(a[i].year, a[i].reason) <= last_place(until) { i < b.size and a[i] == b[i] }
+  }
+}
+
+proof fn same_steps(a: Followed, b: Followed, until: Cutoff) {
+  require are_used_alike(a, b, until)
+
+  claim has_steps_of(course_of(b), course_of(a), until)
+
+  a_steps = course_of(a)
+  b_steps = course_of(b)
+  prove every i in 0..a_steps.size {
+    if place(a_steps[i].year, a_steps[i].reason) <= last_place(until) {
+      i < b_steps.size and a_steps[i] == b_steps[i]
+    }
+  } by {
+    same_step(a, a_steps, b, b_steps, until, i)
+  }
+}
