@@ -11,14 +11,13 @@ part proofs/stability/amendments, proofs/stability/on_time, proofs/stability/cap
 
 import ./amounts { Amount, Percent }
 import ./books { Books, Rules }
-import ./calendar { TaxYear, YearFigures }
+import ./calendar { TaxYear }
 import ./course { Step }
 import ./guarantees { Entries, is_note, note_count, place }
 import ./history { History, Line }
 import ./purchases { Purchase, Sale, TaxNote }
 import ../reclaim { Report, settle }
 import ./returns
-import ./shares { Rounding }
 import ./validity { booked_in }
 
 // The first `count` returns depend on nothing that's dated after them.
@@ -30,7 +29,11 @@ pub proof fn settled_years_stand(before: Books, after: Books, count: Size) {
   }
 
   if settle(before) returns first and settle(after) returns second {
-    same_returns(before, first, after, second, count)
+    same_returns(
+      Settled { books: before, report: first },
+      Settled { books: after, report: second },
+      count,
+    )
   }
 }
 
@@ -97,7 +100,11 @@ pub proof fn provisional_claims_stand(before: Books, after: Books, at: Size) {
   }
 
   if settle(before) returns first and settle(after) returns second {
-    same_claims(before, first, after, second, at)
+    same_claims(
+      Settled { books: before, report: first },
+      Settled { books: after, report: second },
+      at,
+    )
   }
 }
 
@@ -129,7 +136,11 @@ pub proof fn amendments_stand(before: Books, after: Books, at: Size) {
   }
 
   if settle(before) returns first and settle(after) returns second {
-    same_amendments(before, first, after, second, at)
+    same_amendments(
+      Settled { books: before, report: first },
+      Settled { books: after, report: second },
+      at,
+    )
   }
 }
 
@@ -174,7 +185,7 @@ pub proof fn ends_as_if_on_time(books: Books, on_time: Books, at: Size) {
   }
 
   if settle(books) returns first and settle(on_time) returns second {
-    same_ending(books, first, on_time, second, at)
+    same_ending(Settled { books, report: first }, Settled { books: on_time, report: second }, at)
   }
 }
 
@@ -197,7 +208,11 @@ pub proof fn every_cap_is_shown(books: Books, without_cap: Books, at: Size) {
   }
 
   if settle(books) returns first and settle(without_cap) returns second {
-    same_but_for_cap(books, first, without_cap, second, at)
+    same_but_for_cap(
+      Settled { books, report: first },
+      Settled { books: without_cap, report: second },
+      at,
+    )
   }
 }
 

@@ -3,42 +3,22 @@ part of stability
 
 // Both have the same shares at each step, so their lines are merged alike, and have the same
 // amounts before any cap. Those are the amounts of the one that has none.
-proof fn same_but_for_cap(
-  books: Books,
-  first: Report,
-  without_cap: Books,
-  second: Report,
-  at: Size,
-) {
-  require is_report_of(first, books) and is_report_of(second, without_cap)
-  require validity.are_good(books) and validity.are_good(without_cap)
-  require has_it_without_cap(without_cap, books, at)
+proof fn same_but_for_cap(real: Settled, without_cap: Settled, at: Size) {
+  require real.is_sound() and without_cap.is_sound()
+  require has_it_without_cap(without_cap.books, real.books, at)
 
-  claim shows_caps(first.histories[at].lines, second.histories[at].lines)
+  claim shows_caps(real.report.histories[at].lines, without_cap.report.histories[at].lines)
 
-  years = tax_years_of(first)
-  same_tax_years(
-    years,
-    books.years,
-    tax_years_of(second),
-    without_cap.years,
-    books.rules.rounding,
-    years.size,
-  )
-
-  report_is_sound(first, books)
-  report_is_sound(second, without_cap)  // The argument is the same for each.
-  a = followed_at(first, books, at)
-  b = followed_at(second, without_cap, at)
-  prove is_sound(a) and is_sound(b) and a.years == b.years
-  until = Cutoff { last: years[0].year + years.size - 1, is_closed: true }
-  same_entries_but_for_cap(a, b, until)
+  followed_through_same_years(real, without_cap, at)
+  a = real.followed(at)
+  b = without_cap.followed(at)
+  same_entries_but_for_cap(a, b, a.end_of_books())
   prove every line in b.history.lines { line.amount == guarantees.uncapped_amount(line) }
   same_uncapped_amounts(
     a.history.lines,
-    entries_of(a),
+    a.entries(),
     b.history.lines,
-    entries_of(b),
+    b.entries(),
     a.history.lines.size,
   )
 }
@@ -57,8 +37,8 @@ spec fn differ_only_in_cap(a: Entries, b: Entries) -> Bool {
 }
 
 proof fn same_shares(a: Followed, b: Followed, until: Cutoff, i: Int) {
-  spec a_steps = course_of(a)
-  spec b_steps = course_of(b)
+  spec a_steps = a.steps()
+  spec b_steps = b.steps()
 
   require have_same_uses(a, b, until) and 0 <= i < a_steps.size
   require until.is_closed and until.last == a.years[0].year + a.years.size - 1
@@ -84,10 +64,10 @@ proof fn same_entries_but_for_cap(a: Followed, b: Followed, until: Cutoff) {
     and is_without_cap(b.purchase, a.purchase)
   require until.is_closed and until.last == a.years[0].year + a.years.size - 1
 
-  claim differ_only_in_cap(entries_of(a), entries_of(b))
+  claim differ_only_in_cap(a.entries(), b.entries())
 
-  a_steps = course_of(a)
-  b_steps = course_of(b)
+  a_steps = a.steps()
+  b_steps = b.steps()
   prove every i in 0..a_steps.size {
     i < b_steps.size
       and a_steps[i].year == b_steps[i].year

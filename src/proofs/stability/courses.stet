@@ -4,6 +4,10 @@ part of stability
 // A point in time: the end of the year `last`, or else just before that year is closed.
 spec data Cutoff { last: Int, is_closed: Bool }
 
+spec fn Followed.end_of_books(self) -> Cutoff {
+  Cutoff { last: (@years.first()?.year else 0) + @years.size - 1, is_closed: true }
+}
+
 spec fn last_place(until: Cutoff) -> Int {
   place(until.last, if until.is_closed { :sale } else { :credit_note })
 }
@@ -14,7 +18,7 @@ spec fn last_closed(until: Cutoff) -> Int {
 
 // Two purchases whose years and uses agree up to the cutoff, though their sales' caps may differ.
 spec fn have_same_uses(a: Followed, b: Followed, until: Cutoff) -> Bool {
-  if not (is_sound(a) and is_sound(b)) { return false }
+  if not (a.is_sound() and b.is_sound()) { return false }
   at = until.last - a.years[0].year
   closed = last_closed(until) - a.years[0].year + 1
   0 <= at < min(a.years.size, b.years.size)
@@ -68,7 +72,7 @@ spec fn is_traced_alike(a: Step, b: Step) -> Bool {
 
 spec fn has_course(followed: Followed, steps: [Step]) -> Bool {
   Followed { purchase, history, rules, years } = followed
-  is_sound(followed)
+  followed.is_sound()
     and guarantees.is_course(
       steps,
       purchase,
@@ -153,10 +157,10 @@ spec fn has_steps_of(b: [Step], a: [Step], until: Cutoff) -> Bool {
 proof fn same_steps(a: Followed, b: Followed, until: Cutoff) {
   require are_used_alike(a, b, until)
 
-  claim has_steps_of(course_of(b), course_of(a), until)
+  claim has_steps_of(b.steps(), a.steps(), until)
 
-  a_steps = course_of(a)
-  b_steps = course_of(b)
+  a_steps = a.steps()
+  b_steps = b.steps()
   prove every i in 0..a_steps.size {
     if place(a_steps[i].year, a_steps[i].reason) <= last_place(until) {
       i < b_steps.size and a_steps[i] == b_steps[i]

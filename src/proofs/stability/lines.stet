@@ -50,10 +50,10 @@ spec fn has_entries_of(b: Entries, a: Entries, until: Cutoff) -> Bool {
 proof fn same_entries(a: Followed, b: Followed, until: Cutoff) {
   require are_twins(a, b, until)
 
-  claim has_entries_of(entries_of(b), entries_of(a), until)
+  claim has_entries_of(b.entries(), a.entries(), until)
 
-  a_steps = course_of(a)
-  b_steps = course_of(b)
+  a_steps = a.steps()
+  b_steps = b.steps()
   same_steps(a, b, until)
   same_steps(b, a, until)
   prove a.history.period == b.history.period
@@ -168,5 +168,5 @@ proof fn same_first_lines(a: Followed, b: Followed, until: Cutoff, count: Int) {
 
   same_entries(a, b, until)  // Each has the other's entries.
   same_entries(b, a, until)
-  same_lines(a.history, entries_of(a), b.history, entries_of(b), until, count)
+  same_lines(a.history, a.entries(), b.history, b.entries(), until, count)
 }

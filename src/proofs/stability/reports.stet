@@ -1,61 +1,54 @@
 // What every law starts from: the claims of `settle`, which fix each line of a report.
 part of stability
 
-spec fn tax_years_of(report: Report) -> [TaxYear] { returns.tax_years_of(report.years) }
+// A set of books, with the report that `settle` made of them.
+spec data Settled { books: Books, report: Report }
 
-// What `settle` claims of these books and their report.
-spec fn is_report_of(report: Report, books: Books) -> Bool {
-  calendar.come_from(tax_years_of(report), books.years, books.rules.rounding)
-    and guarantees.follows_every_purchase(report.histories, books, tax_years_of(report))
-    and guarantees.traces_every_line(report.years, report.histories)
+spec fn Settled.years(self) -> [TaxYear] { returns.tax_years_of(@report.years) }
+
+// What `settle` claims of them.
+spec fn Settled.is_sound(self) -> Bool {
+  validity.are_good(@books)
+    and calendar.come_from(@years(), @books.years, @books.rules.rounding)
+    and guarantees.follows_every_purchase(@report.histories, @books, @years())
+    and guarantees.traces_every_line(@report.years, @report.histories)
+}
+
+spec fn Settled.followed(self, at: Int) -> Followed {
+  require 0 <= at < min(@books.purchases.size, @report.histories.size)
+
+  Followed {
+    purchase: @books.purchases[at],
+    history: @report.histories[at],
+    rules: @books.rules,
+    years: @years(),
+  }
 }
 
 // A purchase with its history, in books that have these rules and years.
 spec data Followed { purchase: Purchase, history: History, rules: Rules, years: [TaxYear] }
 
-spec fn is_sound(followed: Followed) -> Bool {
-  Followed { purchase, history, rules, years } = followed
-  calendar.is_run(years)
-    and guarantees.follows_supplied_rules(history, purchase, rules, years)
-    and validity.is_good_purchase(purchase, rules, years[0].year, years.size)
+// What `settle` claims of this one purchase.
+spec fn Followed.is_sound(self) -> Bool {
+  calendar.is_run(@years)
+    and guarantees.follows_supplied_rules(@history, @purchase, @rules, @years)
+    and validity.is_good_purchase(@purchase, @rules, @years[0].year, @years.size)
 }
 
-spec fn course_of(followed: Followed) -> [Step] {
-  Followed { purchase, history, rules, years } = followed
-  if not guarantees.follows_supplied_rules(history, purchase, rules, years) { return [] }
-  course.steps_of(purchase, years[purchase.year - years[0].year..], history.period, rules.threshold)
+spec fn Followed.steps(self) -> [Step] {
+  if not guarantees.follows_supplied_rules(@history, @purchase, @rules, @years) { return [] }
+  own_years = @years[@purchase.year - @years[0].year..]
+  course.steps_of(@purchase, own_years, @history.period, @rules.threshold)
 }
 
-spec fn entries_of(followed: Followed) -> Entries {
-  guarantees.entries_for(followed.purchase, course_of(followed), followed.history.period)
+spec fn Followed.entries(self) -> Entries {
+  guarantees.entries_for(@purchase, @steps(), @history.period)
 }
 
-spec fn followed_at(report: Report, books: Books, at: Int) -> Followed {
-  require 0 <= at < min(books.purchases.size, report.histories.size)
+proof fn purchase_is_sound(settled: Settled, at: Int) {
+  require settled.is_sound() and 0 <= at < settled.books.purchases.size
 
-  Followed {
-    purchase: books.purchases[at],
-    history: report.histories[at],
-    rules: books.rules,
-    years: tax_years_of(report),
-  }
-}
-
-spec fn are_sound(
-  purchases: [Purchase],
-  histories: [History],
-  rules: Rules,
-  years: [TaxYear],
-) -> Bool {
-  histories.size == purchases.size and every i in 0..purchases.size {
-    is_sound(Followed { purchase: purchases[i], history: histories[i], rules, years })
-  }
-}
-
-proof fn report_is_sound(report: Report, books: Books) {
-  require is_report_of(report, books) and validity.are_good(books)
-
-  claim are_sound(books.purchases, report.histories, books.rules, tax_years_of(report))
+  claim settled.followed(at).is_sound()
 }
 
 proof fn is_in_return(report: Report, at: Size, line: Line) {
@@ -65,20 +58,25 @@ proof fn is_in_return(report: Report, at: Size, line: Line) {
     == (line.year == report.years[at].year and report.histories.any(each => each.lines.has(line)))
 }
 
-proof fn same_tax_years(
-  a: [TaxYear],
-  a_figures: [YearFigures],
-  b: [TaxYear],
-  b_figures: [YearFigures],
-  rounding: Rounding,
-  count: Int,
-) {
-  require calendar.come_from(a, a_figures, rounding) and calendar.come_from(b, b_figures, rounding)
-  require 0 <= count <= min(a.size, b.size) and a_figures[..count] == b_figures[..count]
+// The same figures give the same estimates and true shares.
+proof fn same_tax_years(a: Settled, b: Settled, count: Int) {
+  require a.is_sound() and b.is_sound() and a.books.rules.rounding == b.books.rules.rounding
+  require 0 <= count <= min(a.books.years.size, b.books.years.size)
+  require a.books.years[..count] == b.books.years[..count]
 
-  claim a[..count] == b[..count]
+  claim a.years()[..count] == b.years()[..count]
 
-  if count > 0 {
-    same_tax_years(a, a_figures, b, b_figures, rounding, count - 1)
-  }
+  if count > 0 { same_tax_years(a, b, count - 1) }
+}
+
+// How a law begins if it compares the purchases at `at`, in books with the same rules and figures.
+proof fn followed_through_same_years(a: Settled, b: Settled, at: Size) {
+  require a.is_sound() and b.is_sound() and at < min(a.books.purchases.size, b.books.purchases.size)
+  require a.books.rules.rounding == b.books.rules.rounding and a.books.years == b.books.years
+
+  claim a.followed(at).is_sound() and b.followed(at).is_sound() and a.years() == b.years()
+
+  same_tax_years(a, b, a.books.years.size)
+  purchase_is_sound(a, at)
+  purchase_is_sound(b, at)
 }

@@ -1,33 +1,16 @@
 // Why `settled_years_stand` holds.
 part of stability
 
-proof fn same_returns(before: Books, first: Report, after: Books, second: Report, count: Size) {
-  require is_report_of(first, before) and is_report_of(second, after)
-  require validity.are_good(before) and validity.are_good(after)
-  require agree_on_first_years(before, after, count)
+proof fn same_returns(before: Settled, after: Settled, count: Size) {
+  require before.is_sound() and after.is_sound()
+  require agree_on_first_years(before.books, after.books, count)
 
-  claim first.years[..count] == second.years[..count]
+  claim before.report.years[..count] == after.report.years[..count]
 
-  a_years = tax_years_of(first)
-  b_years = tax_years_of(second)
-  same_tax_years(a_years, before.years, b_years, after.years, before.rules.rounding, count)
-
-  // Both reports have to be sound for `same_year` to compare them.
-  report_is_sound(first, before)
-  report_is_sound(second, after)  // The argument is the same for each.
-  prove every at in 0..count { first.years[at] == second.years[at] } by {
-    same_year(
-      before.purchases,
-      first.histories,
-      before.rules,
-      a_years,
-      after.purchases,
-      second.histories,
-      after.rules,
-      b_years,
-      count,
-      a_years[at].year,
-    )
+  same_tax_years(before, after, count)
+  prove every at in 0..count { before.report.years[at] == after.report.years[at] } by {
+    year = before.years()[at].year
+    same_year(before, before.books.purchases.size, after, after.books.purchases.size, count, year)
   }
 }
 
@@ -35,79 +18,42 @@ spec fn lines_in(year: Int, histories: [History]) -> [Line] {
   guarantees.dated(histories.flat_map(history => history.lines), year)
 }
 
-// Takes purchases off the ends of both lists: a later one by itself, or else a pair of twins.
-proof fn same_year(
-  a: [Purchase],
-  a_histories: [History],
-  a_rules: Rules,
-  a_years: [TaxYear],
-  b: [Purchase],
-  b_histories: [History],
-  b_rules: Rules,
-  b_years: [TaxYear],
-  count: Int,
-  year: Int,
-) {
-  require are_sound(a, a_histories, a_rules, a_years)
-    and are_sound(b, b_histories, b_rules, b_years)
-  require 1 <= count <= min(a_years.size, b_years.size) and a_years[..count] == b_years[..count]
-  require a_rules.threshold == b_rules.threshold and year <= a_years[count - 1].year
-  require are_alike_until(a_years[count - 1].year, a, a_rules, b, b_rules)
+// The first `i` purchases of `a` have the same lines in this year as the first `j` of `b`. The
+// proof takes purchases off their ends: one that's booked after the first `count` years, or else a
+// pair.
+proof fn same_year(a: Settled, i: Int, b: Settled, j: Int, count: Int, year: Int) {
+  require a.is_sound() and 0 <= i <= a.books.purchases.size
+  require b.is_sound() and 0 <= j <= b.books.purchases.size
+  require 1 <= count <= min(a.years().size, b.years().size)
+  require a.years()[..count] == b.years()[..count]
 
-  claim lines_in(year, a_histories) == lines_in(year, b_histories)
+  spec last = a.years()[count - 1].year
 
-  decreases a.size + b.size
+  require a.books.rules.threshold == b.books.rules.threshold and year <= last
+  require are_alike_until(
+    last,
+    a.books.purchases[..i],
+    a.books.rules,
+    b.books.purchases[..j],
+    b.books.rules,
+  )
 
-  last = a_years[count - 1].year
-  i = a.size - 1
-  j = b.size - 1
-  if i >= 0 and booked_in(a[i]) > last {
-    same_year(
-      a[..i],
-      a_histories[..i],
-      a_rules,
-      a_years,
-      b,
-      b_histories,
-      b_rules,
-      b_years,
-      count,
-      year,
-    )
-    nothing_dated_after(a_histories[i], 0, year)
-  } else if j >= 0 and booked_in(b[j]) > last {
-    same_year(
-      a,
-      a_histories,
-      a_rules,
-      a_years,
-      b[..j],
-      b_histories[..j],
-      b_rules,
-      b_years,
-      count,
-      year,
-    )
-    nothing_dated_after(b_histories[j], 0, year)
-  } else if i >= 0 and j >= 0 {
-    same_year(
-      a[..i],
-      a_histories[..i],
-      a_rules,
-      a_years,
-      b[..j],
-      b_histories[..j],
-      b_rules,
-      b_years,
-      count,
-      year,
-    )
-    same_year_of_history(
-      Followed { purchase: a[i], history: a_histories[i], rules: a_rules, years: a_years },
-      Followed { purchase: b[j], history: b_histories[j], rules: b_rules, years: b_years },
-      Cutoff { last, is_closed: true },
-      year,
-    )
+  claim lines_in(year, a.report.histories[..i]) == lines_in(year, b.report.histories[..j])
+
+  decreases i + j
+
+  if i > 0 { purchase_is_sound(a, i - 1) }
+  if j > 0 { purchase_is_sound(b, j - 1) }
+  if i > 0 and booked_in(a.books.purchases[i - 1]) > last {
+    same_year(a, i - 1, b, j, count, year)
+    nothing_dated_after(a.report.histories[i - 1], 0, year)
+  } else if j > 0 and booked_in(b.books.purchases[j - 1]) > last {
+    same_year(a, i, b, j - 1, count, year)
+    nothing_dated_after(b.report.histories[j - 1], 0, year)
+  } else if i > 0 and j > 0 {
+    same_year(a, i - 1, b, j - 1, count, year)
+    until = Cutoff { last, is_closed: true }
+    same_year_of_history(a.followed(i - 1), b.followed(j - 1), until, year)
   }
 }
 
