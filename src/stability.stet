@@ -60,8 +60,7 @@ spec fn are_alike_until(
   b_bought = b.filter(purchase => booked_in(purchase) <= last)
   a_bought.size == b_bought.size and every i in 0..a_bought.size {
     is_bought_alike(a_bought[i], a_rules, b_bought[i], b_rules)
-      and has_events_of(a_bought[i], b_bought[i], last)
-      and has_events_of(b_bought[i], a_bought[i], last)
+      and have_same_events(a_bought[i], b_bought[i], last)
       and have_same_notes(a_bought[i], b_bought[i], last)
   }
 }
@@ -69,6 +68,10 @@ spec fn are_alike_until(
 // Later notes may be listed anywhere among those up to `last`.
 spec fn have_same_notes(a: Purchase, b: Purchase, last: Int) -> Bool {
   a.tax_notes.filter(note => note.year <= last) == b.tax_notes.filter(note => note.year <= last)
+}
+
+spec fn have_same_events(a: Purchase, b: Purchase, last: Int) -> Bool {
+  has_events_of(a, b, last) and has_events_of(b, a, last)
 }
 
 // `purchase` has each of the other's changes of use, and its sale, that are dated up to `last`.
@@ -170,8 +173,7 @@ spec fn is_amended_alike(
   year: Int,
 ) -> Bool {
   is_bought_alike(a, a_rules, b, b_rules)
-    and has_events_of(a, b, year - 1)
-    and has_events_of(b, a, year - 1)
+    and have_same_events(a, b, year - 1)
     and have_same_notes(a, b, year)
 }
 
@@ -231,11 +233,11 @@ spec fn has_it_without_cap(without_cap: Books, books: Books, at: Size) -> Bool {
   other = without_cap.purchases.get(at) else return false
   identical(without_cap.rules, books.rules)
     and without_cap.years == books.years
-    and is_without_cap(other, real)
+    and other == with_no_cap(real)
 }
 
-spec fn is_without_cap(other: Purchase, real: Purchase) -> Bool {
-  other == Purchase { ..real, sold: real.sold.map(sale => Sale { ..sale, tax_charged: none }) }
+spec fn with_no_cap(purchase: Purchase) -> Purchase {
+  Purchase { ..purchase, sold: purchase.sold.map(sale => Sale { ..sale, tax_charged: none }) }
 }
 
 // It's the same invoice, booked in the same year.
@@ -243,11 +245,15 @@ spec fn is_bought_alike(a: Purchase, a_rules: Rules, b: Purchase, b_rules: Rules
   a.id == b.id
     and a.tax == b.tax
     and booked_in(a) == booked_in(b)
-    and starts_alike(a, a_rules, b, b_rules)
+    and have_same_year_use_and_period(a, a_rules, b, b_rules)
 }
 
-// They have the same year, intended use and adjustment period.
-spec fn starts_alike(a: Purchase, a_rules: Rules, b: Purchase, b_rules: Rules) -> Bool {
+spec fn have_same_year_use_and_period(
+  a: Purchase,
+  a_rules: Rules,
+  b: Purchase,
+  b_rules: Rules,
+) -> Bool {
   a.year == b.year
     and a.use == b.use
     and a.asset == b.asset

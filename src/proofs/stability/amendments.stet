@@ -1,7 +1,7 @@
 // Why `amendments_stand` holds.
 part of stability
 
-// Such a line comes before its year's closing, so its purchase's twin has it too.
+// Such a line comes before its year's closing, so its purchase has it in both sets of books.
 proof fn same_amendments(before: Settled, after: Settled, at: Size) {
   require before.is_sound() and after.is_sound()
   require keeps_what_was_amended(before.books, after.books, at)
@@ -35,15 +35,15 @@ proof fn same_amendments(before: Settled, after: Settled, at: Size) {
         kept => is_amended_alike(a.purchase, a.rules, kept, after.books.rules, year)
       ) is some(j) {
         purchase_is_sound(after, j)
-        twin_has_line(a, after.followed(j), Cutoff { last: year, is_closed: false }, line)
+        both_have_line(a, after.followed(j), Cutoff { last: year, is_closed: false }, line)
         prove after.report.histories[j].lines.has(line)
       }
     }
   }
 }
 
-proof fn twin_has_line(a: Followed, b: Followed, until: Cutoff, line: Line) {
-  require are_twins(a, b, until) and a.history.lines.has(line)
+proof fn both_have_line(a: Followed, b: Followed, until: Cutoff, line: Line) {
+  require agree_on_everything(a, b, until) and a.history.lines.has(line)
   require place(line.year, line.reason) <= last_place(until)
 
   claim b.history.lines.has(line)

@@ -12,7 +12,7 @@ proof fn same_but_for_cap(real: Settled, without_cap: Settled, at: Size) {
   followed_through_same_years(real, without_cap, at)
   a = real.followed(at)
   b = without_cap.followed(at)
-  same_entries_but_for_cap(a, b, a.end_of_books())
+  same_entries_but_for_cap(a, b)
   prove every line in b.history.lines { line.amount == guarantees.uncapped_amount(line) }
   same_uncapped_amounts(
     a.history.lines,
@@ -36,38 +36,19 @@ spec fn differ_only_in_cap(a: Entries, b: Entries) -> Bool {
     and have_same_shares(a.steps, b.steps)
 }
 
-proof fn same_shares(a: Followed, b: Followed, until: Cutoff, i: Int) {
-  spec a_steps = a.steps()
-  spec b_steps = b.steps()
+proof fn same_entries_but_for_cap(a: Followed, b: Followed) {
+  spec until = a.end_of_books()
 
-  require have_same_uses(a, b, until) and 0 <= i < a_steps.size
-  require until.is_closed and until.last == a.years[0].year + a.years.size - 1
-
-  claim i < b_steps.size
-    and a_steps[i].year == b_steps[i].year
-    and a_steps[i].shares == b_steps[i].shares
-
-  decreases i
-
-  period = a.history.period
-  years = a.years[a.purchase.year - a.years[0].year..]
-  history.course_is_in_order(a_steps, a.purchase, years, period, a.rules.threshold)
-  same_trace(a, a_steps, b, b_steps, until, i)
-  if i >= 2 { same_shares(a, b, until, i - 1) }
-  prove guarantees.adjusts_past_threshold(a_steps, period, a.rules.threshold)
-    and guarantees.adjusts_past_threshold(b_steps, period, a.rules.threshold)
-}
-
-proof fn same_entries_but_for_cap(a: Followed, b: Followed, until: Cutoff) {
-  require have_same_uses(a, b, until)
+  require agree_on_uses(a, b, until)
     and a.years == b.years
-    and is_without_cap(b.purchase, a.purchase)
-  require until.is_closed and until.last == a.years[0].year + a.years.size - 1
+    and b.purchase == with_no_cap(a.purchase)
 
   claim differ_only_in_cap(a.entries(), b.entries())
 
   a_steps = a.steps()
   b_steps = b.steps()
+  steps_are_in_books(a)
+  steps_are_in_books(b)
   prove every i in 0..a_steps.size {
     i < b_steps.size
       and a_steps[i].year == b_steps[i].year

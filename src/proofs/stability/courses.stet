@@ -16,8 +16,22 @@ spec fn last_closed(until: Cutoff) -> Int {
   if until.is_closed { until.last } else { until.last - 1 }
 }
 
-// Two purchases whose years and uses agree up to the cutoff, though their sales' caps may differ.
-spec fn have_same_uses(a: Followed, b: Followed, until: Cutoff) -> Bool {
+proof fn steps_are_in_books(followed: Followed) {
+  require followed.is_sound()
+
+  claim followed.steps().size >= 1
+  claim every step in followed.steps() { step.year <= followed.end_of_books().last }
+
+  purchase = followed.purchase
+  years = followed.years[purchase.year - followed.years[0].year..]
+  period = followed.history.period
+  history.course_is_in_order(followed.steps(), purchase, years, period, followed.rules.threshold)
+}
+
+// Two purchases can agree up to a cutoff in three degrees, each of which includes the one before.
+// The first fixes their steps' shares. It covers the books' years and threshold, and the purchases'
+// uses and sales, but not the tax charged on those sales.
+spec fn agree_on_uses(a: Followed, b: Followed, until: Cutoff) -> Bool {
   if not (a.is_sound() and b.is_sound()) { return false }
   at = until.last - a.years[0].year
   closed = last_closed(until) - a.years[0].year + 1
@@ -26,38 +40,33 @@ spec fn have_same_uses(a: Followed, b: Followed, until: Cutoff) -> Bool {
     and a.years[..closed] == b.years[..closed]
     and a.years[at].estimate == b.years[at].estimate
     and a.rules.threshold == b.rules.threshold
-    and starts_alike(a.purchase, a.rules, b.purchase, b.rules)
-    and has_uses_of(a.purchase, b.purchase, last_closed(until))
-    and has_uses_of(b.purchase, a.purchase, last_closed(until))
+    and have_same_year_use_and_period(a.purchase, a.rules, b.purchase, b.rules)
+    and have_same_events(with_no_cap(a.purchase), with_no_cap(b.purchase), last_closed(until))
 }
 
-// Like `has_events_of`, but it leaves out the sale's tax charged.
-spec fn has_uses_of(purchase: Purchase, other: Purchase, last: Int) -> Bool {
-  other.use_changes.all(change => change.year > last or purchase.use_changes.has(change))
-    and if other.sold is some(sale) and sale.year <= last {
-      purchase.sold is some(own) and own.year == sale.year and own.treatment == sale.treatment
-    }
+// The second adds the tax charged, and fixes their whole steps.
+spec fn agree_on_uses_and_cap(a: Followed, b: Followed, until: Cutoff) -> Bool {
+  agree_on_uses(a, b, until) and have_same_events(a.purchase, b.purchase, last_closed(until))
 }
 
-// Their caps agree too.
-spec fn are_used_alike(a: Followed, b: Followed, until: Cutoff) -> Bool {
-  have_same_uses(a, b, until)
-    and has_events_of(a.purchase, b.purchase, last_closed(until))
-    and has_events_of(b.purchase, a.purchase, last_closed(until))
-}
-
-// One purchase, in two sets of books that agree up to the cutoff.
-spec fn are_twins(a: Followed, b: Followed, until: Cutoff) -> Bool {
-  are_used_alike(a, b, until)
+// The third adds the invoice, which has been booked by then, and its notes. It fixes their lines.
+spec fn agree_on_everything(a: Followed, b: Followed, until: Cutoff) -> Bool {
+  agree_on_uses_and_cap(a, b, until)
     and booked_in(a.purchase) <= until.last
     and is_bought_alike(a.purchase, a.rules, b.purchase, b.rules)
     and have_same_notes(a.purchase, b.purchase, until.last)
 }
 
+proof fn same_events_with_no_cap(a: Purchase, b: Purchase, last: Int) {
+  require have_same_events(a, b, last)
+
+  claim have_same_events(with_no_cap(a), with_no_cap(b), last)
+}
+
 // No year has two changes of use, so their order doesn't matter.
 proof fn same_use(a: Purchase, b: Purchase, end: Int, last: Int, year: Int) {
   require validity.has_good_changes(a, end) and a.use == b.use and year <= last
-  require has_uses_of(a, b, last) and has_uses_of(b, a, last)
+  require have_same_events(with_no_cap(a), with_no_cap(b), last)
 
   claim a.use_in(year) == b.use_in(year)
 }
@@ -70,28 +79,12 @@ spec fn is_traced_alike(a: Step, b: Step) -> Bool {
     and a.years == b.years
 }
 
-spec fn has_course(followed: Followed, steps: [Step]) -> Bool {
-  Followed { purchase, history, rules, years } = followed
-  followed.is_sound()
-    and guarantees.is_course(
-      steps,
-      purchase,
-      years[purchase.year - years[0].year..],
-      history.period,
-      rules.threshold,
-    )
-}
-
 // If one has a step by the cutoff, the other has a step with the same trace in the same place.
-proof fn same_trace(
-  a: Followed,
-  a_steps: [Step],
-  b: Followed,
-  b_steps: [Step],
-  until: Cutoff,
-  i: Int,
-) {
-  require have_same_uses(a, b, until) and has_course(a, a_steps) and has_course(b, b_steps)
+proof fn same_trace(a: Followed, b: Followed, until: Cutoff, i: Int) {
+  spec a_steps = a.steps()
+  spec b_steps = b.steps()
+
+  require agree_on_uses(a, b, until)
   require 0 <= i < a_steps.size and place(a_steps[i].year, a_steps[i].reason) <= last_place(until)
 
   claim i < b_steps.size and is_traced_alike(a_steps[i], b_steps[i])
@@ -124,25 +117,22 @@ proof fn same_trace(
   }
 }
 
-// The traces fix the sums of the shares, and with the sale they fix its cap.
-proof fn same_step(
-  a: Followed,
-  a_steps: [Step],
-  b: Followed,
-  b_steps: [Step],
-  until: Cutoff,
-  i: Int,
-) {
-  require are_used_alike(a, b, until) and has_course(a, a_steps) and has_course(b, b_steps)
+// The traces fix the sums of the shares, so the two steps can differ only in their caps.
+proof fn same_shares(a: Followed, b: Followed, until: Cutoff, i: Int) {
+  spec a_steps = a.steps()
+  spec b_steps = b.steps()
+
+  require agree_on_uses(a, b, until)
   require 0 <= i < a_steps.size and place(a_steps[i].year, a_steps[i].reason) <= last_place(until)
 
-  claim i < b_steps.size and a_steps[i] == b_steps[i]
+  claim i < b_steps.size and is_traced_alike(a_steps[i], b_steps[i])
+  claim a_steps[i].shares == b_steps[i].shares
 
   decreases i
 
   period = a.history.period
-  same_trace(a, a_steps, b, b_steps, until, i)
-  if i >= 2 { same_step(a, a_steps, b, b_steps, until, i - 1) }
+  same_trace(a, b, until, i)
+  if i >= 2 { same_shares(a, b, until, i - 1) }
   prove guarantees.adjusts_past_threshold(a_steps, period, a.rules.threshold)
     and guarantees.adjusts_past_threshold(b_steps, period, a.rules.threshold)
 }
@@ -155,7 +145,7 @@ spec fn has_steps_of(b: [Step], a: [Step], until: Cutoff) -> Bool {
 }
 
 proof fn same_steps(a: Followed, b: Followed, until: Cutoff) {
-  require are_used_alike(a, b, until)
+  require agree_on_uses_and_cap(a, b, until)
 
   claim has_steps_of(b.steps(), a.steps(), until)
 
@@ -166,6 +156,9 @@ proof fn same_steps(a: Followed, b: Followed, until: Cutoff) {
       i < b_steps.size and a_steps[i] == b_steps[i]
     }
   } by {
-    same_step(a, a_steps, b, b_steps, until, i)
+    same_shares(a, b, until, i)
+
+    // A sale's cap is fixed by its tax charged and the shares of the step before.
+    if i >= 1 { same_shares(a, b, until, i - 1) }
   }
 }

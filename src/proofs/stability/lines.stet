@@ -48,7 +48,7 @@ spec fn has_entries_of(b: Entries, a: Entries, until: Cutoff) -> Bool {
 }
 
 proof fn same_entries(a: Followed, b: Followed, until: Cutoff) {
-  require are_twins(a, b, until)
+  require agree_on_everything(a, b, until)
 
   claim has_entries_of(b.entries(), a.entries(), until)
 
@@ -161,7 +161,7 @@ proof fn same_lines(
 proof fn same_first_lines(a: Followed, b: Followed, until: Cutoff, count: Int) {
   spec lines = a.history.lines
 
-  require are_twins(a, b, until) and 0 <= count <= lines.size
+  require agree_on_everything(a, b, until) and 0 <= count <= lines.size
   require count == 0 or place(lines[count - 1].year, lines[count - 1].reason) <= last_place(until)
 
   claim count <= b.history.lines.size and lines[..count] == b.history.lines[..count]

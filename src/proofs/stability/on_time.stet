@@ -12,7 +12,7 @@ proof fn same_ending(real: Settled, on_time: Settled, at: Size) {
 }
 
 proof fn same_last_total(a: Followed, b: Followed) {
-  require are_used_alike(a, b, a.end_of_books()) and a.years == b.years
+  require agree_on_uses_and_cap(a, b, a.end_of_books()) and a.years == b.years
   require a.history.tax == b.history.tax and a.history.period == b.history.period
 
   claim a.history.reclaimed() == b.history.reclaimed()
@@ -37,12 +37,7 @@ proof fn ends_at_last_step(followed: Followed) {
     followed.history.period,
   )
 
-  purchase = followed.purchase
-  years = followed.years[purchase.year - followed.years[0].year..]
-  entries = followed.entries()
-  history.course_is_in_order(
-    steps, purchase, years, followed.history.period, followed.rules.threshold,
-  )
-  history.notes_add_up(lines, entries, lines.size)
+  steps_are_in_books(followed)
+  history.notes_add_up(lines, followed.entries(), lines.size)
   prove followed.history.reclaimed() == lines[lines.size - 1].total
 }

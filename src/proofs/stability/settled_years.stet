@@ -52,13 +52,14 @@ proof fn same_year(a: Settled, i: Int, b: Settled, j: Int, count: Int, year: Int
     nothing_dated_after(b.report.histories[j - 1], 0, year)
   } else if i > 0 and j > 0 {
     same_year(a, i - 1, b, j - 1, count, year)
+    same_events_with_no_cap(a.books.purchases[i - 1], b.books.purchases[j - 1], last)
     until = Cutoff { last, is_closed: true }
     same_year_of_history(a.followed(i - 1), b.followed(j - 1), until, year)
   }
 }
 
 proof fn same_year_of_history(a: Followed, b: Followed, until: Cutoff, year: Int) {
-  require are_twins(a, b, until) and until.is_closed and year <= until.last
+  require agree_on_everything(a, b, until) and until.is_closed and year <= until.last
 
   claim guarantees.dated(a.history.lines, year) == guarantees.dated(b.history.lines, year)
 
