@@ -59,10 +59,14 @@ pub fn steps_of(
   for age in 1..min(period, years_owned) {
     invariant steps.size == age + 1 and steps[1].new_share == settled
     invariant steps[age].shares == asset.all_shares() and asset.open_years == period - age
+
+    // The steps so far keep rule 4.
     invariant guarantees.adjusts_past_threshold(steps, period, threshold)
 
-    // Each year so far is closed, and has its own step.
+    // Each year so far is closed.
     invariant age <= guarantees.closed_years(years)
+
+    // And each has its own step.
     invariant every past in 1..age {
       guarantees.is_yearly_step(steps[past + 1], purchase, years[past])
     }

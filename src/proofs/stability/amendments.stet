@@ -36,7 +36,6 @@ proof fn same_amendments(before: Settled, after: Settled, at: Size) {
       ) is some(j) {
         purchase_is_sound(after, j)
         both_have_line(a, after.followed(j), Cutoff { last: year, is_closed: false }, line)
-        prove after.report.histories[j].lines.has(line)
       }
     }
   }

@@ -21,11 +21,6 @@ proof fn steps_are_in_books(followed: Followed) {
 
   claim followed.steps().size >= 1
   claim every step in followed.steps() { step.year <= followed.end_of_books().last }
-
-  purchase = followed.purchase
-  years = followed.years[purchase.year - followed.years[0].year..]
-  period = followed.history.period
-  history.course_is_in_order(followed.steps(), purchase, years, period, followed.rules.threshold)
 }
 
 // Two purchases can agree up to a cutoff in three degrees, each of which includes the one before.

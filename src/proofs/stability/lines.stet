@@ -54,9 +54,8 @@ proof fn same_entries(a: Followed, b: Followed, until: Cutoff) {
 
   a_steps = a.steps()
   b_steps = b.steps()
-  same_steps(a, b, until)
-  same_steps(b, a, until)
-  prove a.history.period == b.history.period
+  same_steps(a, b, until)  // `b` has the steps of `a`,
+  same_steps(b, a, until)  // and `a` has those of `b`.
   same_start(a_steps, b_steps, booked_in(a.purchase), until)
   same_notes(a.purchase.tax_notes, b.purchase.tax_notes, until.last, 9999)
   prove has_notes_of(

@@ -17,8 +17,8 @@ proof fn same_last_total(a: Followed, b: Followed) {
 
   claim a.history.reclaimed() == b.history.reclaimed()
 
-  same_steps(a, b, a.end_of_books())  // Each has the other's steps.
-  same_steps(b, a, a.end_of_books())
+  same_steps(a, b, a.end_of_books())  // `b` has the steps of `a`,
+  same_steps(b, a, a.end_of_books())  // and `a` has those of `b`.
   ends_at_last_step(a)
   ends_at_last_step(b)
 }

@@ -24,7 +24,7 @@ proof fn same_claims(before: Settled, after: Settled, at: Size) {
       if after.books.purchases.find_where(
         kept => is_bought_alike(a.purchase, a.rules, kept, after.books.rules)
       ) is some(j) {
-        purchase_is_sound(after, j)
+        purchase_is_sound(after, j)  // `same_claim` needs both to be sound.
         same_claim(a, after.followed(j), at)
         prove after.report.histories[j].lines.has(line)
       }

@@ -78,5 +78,5 @@ proof fn followed_through_same_years(a: Settled, b: Settled, at: Size) {
 
   same_tax_years(a, b, a.books.years.size)
   purchase_is_sound(a, at)
-  purchase_is_sound(b, at)
+  purchase_is_sound(b, at)  // The argument is the same for each.
 }
