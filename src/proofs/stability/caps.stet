@@ -14,13 +14,7 @@ proof fn same_but_for_cap(real: Settled, without_cap: Settled, at: Size) {
   b = without_cap.followed(at)
   same_entries_but_for_cap(a, b)
   prove every line in b.history.lines { line.amount == guarantees.uncapped_amount(line) }
-  same_uncapped_amounts(
-    a.history.lines,
-    a.entries(),
-    b.history.lines,
-    b.entries(),
-    a.history.lines.size,
-  )
+  same_uncapped_amounts(a, b, a.history.lines.size)
 }
 
 spec fn have_same_shares(a: [Step], b: [Step]) -> Bool {
@@ -64,27 +58,25 @@ proof fn same_entries_but_for_cap(a: Followed, b: Followed) {
     == b_steps.find_last_where(step => step.year < booked)
 }
 
-proof fn same_uncapped_amounts(
-  a: [Line],
-  a_entries: Entries,
-  b: [Line],
-  b_entries: Entries,
-  count: Int,
-) {
-  require guarantees.shows_everything(a, a_entries) and guarantees.shows_everything(b, b_entries)
-  require differ_only_in_cap(a_entries, b_entries) and 0 <= count <= a.size
-  require every line in b { line.amount == guarantees.uncapped_amount(line) }
+proof fn same_uncapped_amounts(a: Followed, b: Followed, count: Int) {
+  spec a_lines = a.history.lines
+  spec b_lines = b.history.lines
 
-  claim note_count(a[..count]) == note_count(b[..count])
-  claim shows_caps(a[..count], b[..count])
+  require guarantees.shows_everything(a_lines, a.entries())
+  require guarantees.shows_everything(b_lines, b.entries())
+  require differ_only_in_cap(a.entries(), b.entries()) and 0 <= count <= a_lines.size
+  require every line in b_lines { line.amount == guarantees.uncapped_amount(line) }
+
+  claim note_count(a_lines[..count]) == note_count(b_lines[..count])
+  claim shows_caps(a_lines[..count], b_lines[..count])
 
   if count > 0 {
     i = count - 1
-    same_uncapped_amounts(a, a_entries, b, b_entries, i)
-    history.line_shows_entry(a, a_entries, i)
-    history.line_shows_entry(b, b_entries, i)
+    same_uncapped_amounts(a, b, i)
+    history.line_shows_entry(a_lines, a.entries(), i)
+    history.line_shows_entry(b_lines, b.entries(), i)
 
     // The years decide whether a note or a step comes next, and those agree.
-    prove is_note(a[i].reason) == is_note(b[i].reason)
+    prove is_note(a_lines[i].reason) == is_note(b_lines[i].reason)
   }
 }

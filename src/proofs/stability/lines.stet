@@ -75,20 +75,13 @@ proof fn same_start(a: [Step], b: [Step], booked: Int, until: Cutoff) {
   claim start < b.size and a[start] == b[start] and has_steps_of(b[start..], a[start..], until)
 }
 
-// Two histories whose entries agree up to the cutoff.
-spec fn are_merged_alike(
-  a: History,
-  a_entries: Entries,
-  b: History,
-  b_entries: Entries,
-  until: Cutoff,
-) -> Bool {
-  a.purchase == b.purchase
-    and a_entries.period >= 1
-    and guarantees.shows_everything(a.lines, a_entries)
-    and guarantees.shows_everything(b.lines, b_entries)
-    and has_entries_of(a_entries, b_entries, until)
-    and has_entries_of(b_entries, a_entries, until)
+// Each has the other's entries up to the cutoff, and its lines show its own.
+spec fn are_merged_alike(a: Followed, b: Followed, until: Cutoff) -> Bool {
+  a.history.purchase == b.history.purchase
+    and guarantees.shows_everything(a.history.lines, a.entries())
+    and guarantees.shows_everything(b.history.lines, b.entries())
+    and has_entries_of(a.entries(), b.entries(), until)
+    and has_entries_of(b.entries(), a.entries(), until)
 }
 
 // They have the same steps and notes for their first `count` lines, of which `noted` are notes.
@@ -101,30 +94,26 @@ spec fn have_same_first(a: Entries, b: Entries, count: Int, noted: Int) -> Bool 
 }
 
 // The lines so far fix which step or note is next, and that fixes its line.
-proof fn same_next_line(
-  a: History,
-  a_entries: Entries,
-  b: History,
-  b_entries: Entries,
-  until: Cutoff,
-  i: Int,
-) {
-  require are_merged_alike(a, a_entries, b, b_entries, until)
-  require 0 <= i < a.lines.size and i <= b.lines.size and a.lines[..i] == b.lines[..i]
-  require place(a.lines[i].year, a.lines[i].reason) <= last_place(until)
-  require have_same_first(a_entries, b_entries, i, note_count(a.lines[..i]))
+proof fn same_next_line(a: Followed, b: Followed, until: Cutoff, i: Int) {
+  spec a_lines = a.history.lines
+  spec b_lines = b.history.lines
 
-  claim i < b.lines.size and a.lines[i] == b.lines[i]
-  claim have_same_first(a_entries, b_entries, i + 1, note_count(a.lines[..i + 1]))
+  require are_merged_alike(a, b, until)
+  require 0 <= i < a_lines.size and i <= b_lines.size and a_lines[..i] == b_lines[..i]
+  require place(a_lines[i].year, a_lines[i].reason) <= last_place(until)
+  require have_same_first(a.entries(), b.entries(), i, note_count(a_lines[..i]))
 
-  noted = note_count(a.lines[..i + 1])
-  history.line_shows_entry(a.lines, a_entries, i)
+  claim i < b_lines.size and a_lines[i] == b_lines[i]
+  claim have_same_first(a.entries(), b.entries(), i + 1, note_count(a_lines[..i + 1]))
 
-  prove have_same_first(a_entries, b_entries, i + 1, noted)
-  history.line_shows_entry(b.lines, b_entries, i)
-  prove is_note(a.lines[i].reason) == is_note(b.lines[i].reason)
-  shares = a_entries.steps[i - noted].shares
-  one_rounded_mean(a.lines[i].new_share, b.lines[i].new_share, shares, a_entries.period)
+  noted = note_count(a_lines[..i + 1])
+  history.line_shows_entry(a_lines, a.entries(), i)
+
+  prove have_same_first(a.entries(), b.entries(), i + 1, noted)
+  history.line_shows_entry(b_lines, b.entries(), i)
+  prove is_note(a_lines[i].reason) == is_note(b_lines[i].reason)
+  shares = a.entries().steps[i - noted].shares
+  one_rounded_mean(a_lines[i].new_share, b_lines[i].new_share, shares, a.history.period)
 }
 
 proof fn one_rounded_mean(a: Percent, b: Percent, shares: Int, period: Int) {
@@ -136,24 +125,18 @@ proof fn one_rounded_mean(a: Percent, b: Percent, shares: Int, period: Int) {
   }
 }
 
-proof fn same_lines(
-  a: History,
-  a_entries: Entries,
-  b: History,
-  b_entries: Entries,
-  until: Cutoff,
-  count: Int,
-) {
-  require are_merged_alike(a, a_entries, b, b_entries, until) and 0 <= count <= a.lines.size
-  require count == 0
-    or place(a.lines[count - 1].year, a.lines[count - 1].reason) <= last_place(until)
+proof fn same_lines(a: Followed, b: Followed, until: Cutoff, count: Int) {
+  spec lines = a.history.lines
 
-  claim count <= b.lines.size and a.lines[..count] == b.lines[..count]
-  claim have_same_first(a_entries, b_entries, count, note_count(a.lines[..count]))
+  require are_merged_alike(a, b, until) and 0 <= count <= lines.size
+  require count == 0 or place(lines[count - 1].year, lines[count - 1].reason) <= last_place(until)
+
+  claim count <= b.history.lines.size and lines[..count] == b.history.lines[..count]
+  claim have_same_first(a.entries(), b.entries(), count, note_count(lines[..count]))
 
   if count > 0 {
-    same_lines(a, a_entries, b, b_entries, until, count - 1)
-    same_next_line(a, a_entries, b, b_entries, until, count - 1)
+    same_lines(a, b, until, count - 1)
+    same_next_line(a, b, until, count - 1)
   }
 }
 
@@ -167,5 +150,5 @@ proof fn same_first_lines(a: Followed, b: Followed, until: Cutoff, count: Int) {
 
   same_entries(a, b, until)  // Each has the other's entries.
   same_entries(b, a, until)
-  same_lines(a.history, a.entries(), b.history, b.entries(), until, count)
+  same_lines(a, b, until, count)
 }
