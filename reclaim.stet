@@ -78,9 +78,7 @@ pub fn settle(books: Books) -> Report fails Problem {
   years = calendar.tax_years(books.years, books.rules.rounding)
   checks.check_total_tax(books.purchases)
   Index { positions, first_repeat } = take Index.of(books.purchases)
-  checks.check_purchases(books, years, first_repeat)
-
-  histories = follow_purchases(books, years)
+  histories = follow_purchases(books, years, first_repeat)
   Report { years: returns.gather(histories, years), histories, positions }
 }
 

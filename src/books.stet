@@ -1,10 +1,13 @@
-// All that the accountants supply, and how its purchases are followed once they've been checked.
+// All that the accountants supply, and the walk through its purchases.
 import json { Json }
 import ./amounts { Percent }
 import ./calendar { TaxYear, YearFigures }
+import ./checks
 import ./guarantees
 import ./headroom
 import ./history { History }
+import ./index
+import ./problems { Problem }
 import ./purchases { Purchase }
 import ./shares { Rounding }
 import ./spread { Period }
@@ -20,19 +23,37 @@ pub data Rules {
   periods: Map<Text, Period>,  // for each kind of asset
 }
 
-pub fn follow_purchases(books: Books, years: [TaxYear]) -> List<History> {
+// Follows each purchase as soon as it has passed its checks. Checking them all in a loop of its own
+// makes `settle` about 6% slower on large books.
+pub fn follow_purchases(books: Books, years: [TaxYear], first_repeat: Size?) -> List<History> {
+  proved require calendar.is_run(years) and index.is_first_repeat(first_repeat, books.purchases)
+  proved require validity.total_tax(books.purchases) <= Int.max_value()
+
   spec first_year = years.first()?.year else 0
 
-  proved require calendar.is_run(years)
-  proved require validity.total_tax(books.purchases) <= Int.max_value()
-  proved require validity.are_good_purchases(books.purchases, books.rules, first_year, years.size)
-
-  claim guarantees.follows_every_purchase(result, books, years)
-  claim headroom.all_peaks(result) <= validity.total_tax(books.purchases)
+  claim succeeds
+    == validity.are_good_purchases(books.purchases, books.rules, first_year, years.size)
+  claim if succeeds { guarantees.follows_every_purchase(result, books, years) }
+  claim if succeeds {
+    headroom.all_peaks(result) <= validity.total_tax(books.purchases)
+  }
 
   var histories = List<History>()
   histories.reserve_exact(books.purchases.size)
-  for purchase in books.purchases {
+  for at, purchase in books.purchases {
+    // No purchase so far is mistaken.
+    invariant validity.are_good_purchases(
+      books.purchases[..at],
+      books.rules,
+      first_year,
+      years.size,
+    )
+
+    is_repeat = first_repeat == at
+    checks.check_purchase(purchase, books.rules, years, is_repeat) catch mistake {
+      fail Problem.in_purchase(purchase.id, mistake)
+    }
+
     histories.push(follow_purchase(purchase, books.rules, years))
   }
 

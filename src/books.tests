@@ -10,7 +10,8 @@ test "each purchase is followed from its own year, for its own kind's period" {
 
   van = Purchase { ..rent, id: "van", year: 2025, asset: "vehicle" }
   shed = Purchase { ..van, id: "shed", asset: "building" }
-  histories = follow_purchases(Books { rules, years: [], purchases: [van, shed, rent] }, years)
+  books = Books { rules, years: [], purchases: [van, shed, rent] }
+  histories = follow_purchases(books, years, first_repeat: none)
   expect histories.map(each => "{each.purchase} {each.period} {each.reclaimed()}")
     == ["van 2 800.00", "shed 10 780.00", "rent 1 900.00"]
 }

@@ -1,10 +1,9 @@
-// The checks that purchases have to pass before any is followed. A refusal names the first mistake
-// that's found, so the order of the checks shows. The years' own checks are in calendar.stet.
+// The checks that purchases have to pass. A refusal names the first mistake that's found, so the
+// order of the checks shows. The years' own checks are in calendar.stet.
 import time { Year }
 import ./amounts { Amount, Money }
-import ./books { Books, Rules }
+import ./books { Rules }
 import ./calendar { TaxYear }
-import ./index
 import ./problems { Mistake, NoteMistake, Problem }
 import ./purchases { Purchase, TaxNote }
 import ./validity
@@ -25,37 +24,16 @@ pub fn check_total_tax(purchases: [Purchase]) {
   }
 }
 
-pub fn check_purchases(books: Books, years: [TaxYear], first_repeat: Size?) {
-  proved require calendar.is_run(years) and index.is_first_repeat(first_repeat, books.purchases)
-  proved require validity.total_tax(books.purchases) <= Int.max_value()
+// `is_repeat` says whether an earlier purchase has the same id.
+pub fn check_purchase(purchase: Purchase, rules: Rules, years: [TaxYear], is_repeat: Bool) {
+  proved require calendar.is_run(years) and validity.most_tax(purchase) <= Int.max_value()
 
   spec first_year = years.first()?.year else 0
 
   claim succeeds
-    == validity.are_good_purchases(books.purchases, books.rules, first_year, years.size)
+    == (not is_repeat and validity.is_good_purchase(purchase, rules, first_year, years.size))
 
-  for at, purchase in books.purchases {
-    // No purchase so far is mistaken.
-    invariant validity.are_good_purchases(
-      books.purchases[..at],
-      books.rules,
-      first_year,
-      years.size,
-    )
-
-    if first_repeat == at { fail Problem.in_purchase(purchase.id, :repeated_id) }
-    check_purchase(purchase, books.rules, years) catch mistake {
-      fail Problem.in_purchase(purchase.id, mistake)
-    }
-  }
-}
-
-fn check_purchase(purchase: Purchase, rules: Rules, years: [TaxYear]) {
-  proved require calendar.is_run(years) and validity.most_tax(purchase) <= Int.max_value()
-
-  claim succeeds
-    == validity.is_good_purchase(purchase, rules, years.first()?.year else 0, years.size)
-
+  if is_repeat { fail Mistake.repeated_id }
   check_in_books(purchase.year, years)
   check_kind(purchase, rules)
   check_use_changes(purchase, years)
@@ -114,6 +92,8 @@ fn check_notes(purchase: Purchase, last_year: Year) {
     == validity.are_good_notes(purchases.applied(purchase.tax_notes), purchase, last_year + 1)
 
   notes = purchase.notes_in_order()
+  if notes.is_empty() { return }
+
   proof validity.stays_under_most_tax(purchase, notes)
   var refs = Set<Str>(), tax: Amount = purchase.tax
   for at, note in notes {

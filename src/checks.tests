@@ -1,4 +1,4 @@
-import ../reclaim { History, Sale, Sales, UseChange, YearFigures, settle }
+import ../reclaim { Books, History, Sale, Sales, UseChange, YearFigures, settle }
 import ./samples { rules, with_notes }
 
 const van = Purchase { id: "van", year: 2025, tax: 1000, use: :mixed, asset: "vehicle" }
