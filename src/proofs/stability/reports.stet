@@ -77,6 +77,8 @@ proof fn followed_through_same_years(a: Settled, b: Settled, at: Size) {
   claim a.followed(at).is_sound() and b.followed(at).is_sound() and a.years() == b.years()
 
   same_tax_years(a, b, a.books.years.size)
+
+  // A sound report is sound for each of its purchases.
   purchase_is_sound(a, at)
   purchase_is_sound(b, at)  // The argument is the same for each.
 }
