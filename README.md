@@ -201,5 +201,5 @@ model in src/model.tests, and they include these scripts:
 ## How large the books can be
 A million purchases over 30 years took 2 to 4 seconds, and up to 1.7 GB of memory. With notes on a third
 of them and caps on their sales, they took under 6 seconds and up to 2 GB. A million assets with 20-year
-periods have many more lines, and took up to 17 seconds and 8 GB. NOTES.md has the limits on years and
+periods have many more lines, and took up to 23 seconds and 12 GB. NOTES.md has the limits on years and
 amounts.
